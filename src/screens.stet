@@ -80,6 +80,37 @@ pub proof fn steps_end_on_dot(screen: Screen, along: Int, across: Int) {
   remainder_is_unique(y * screen.x - x * screen.y, screen.area(), across, 0)
 }
 
+// So does a dot times the complex number m + ni.
+pub proof fn multiple_is_dot(screen: Screen, x: Int, y: Int, m: Int, n: Int) {
+  require screen.has_dot_at(x, y)
+  claim screen.has_dot_at(x * m - y * n, x * n + y * m)
+
+  area = screen.area()
+  along = x * screen.x + y * screen.y
+  across = y * screen.x - x * screen.y
+  a = along.floor_div(area)
+  b = across.floor_div(area)
+  prove along == a * area and across == b * area
+  remainder_is_unique(along * m - across * n, area, a * m - b * n, 0)
+  remainder_is_unique(along * n + across * m, area, a * n + b * m, 0)
+}
+
+pub proof fn difference_is_dot(screen: Screen, x: Int, y: Int, other_x: Int, other_y: Int) {
+  require screen.has_dot_at(x, y), screen.has_dot_at(other_x, other_y)
+  claim screen.has_dot_at(x - other_x, y - other_y)
+
+  multiple_keeps_remainder(
+    x * screen.x + y * screen.y,
+    other_x * screen.x + other_y * screen.y,
+    screen.area(),
+  )
+  multiple_keeps_remainder(
+    y * screen.x - x * screen.y,
+    other_y * screen.x - other_x * screen.y,
+    screen.area(),
+  )
+}
+
 proof fn multiple_keeps_remainder(n: Int, multiple: Int, divisor: Int) {
   require divisor > 0, multiple.floor_mod(divisor) == 0
   claim (n + multiple).floor_mod(divisor) == n.floor_mod(divisor)

@@ -1,0 +1,145 @@
+// Finds the smallest cell in which several screens all repeat.
+//
+// Read a step (x, y) as the complex number x + yi. A screen's dots are then the multiples of its
+// step by whole complex numbers, so the dots that screens share are the multiples of their steps'
+// least common multiple. With a few inks that outgrows 64 bits.
+
+import big { Integer }
+import ./screens { Screen, difference_is_dot, multiple_is_dot, steps_end_on_dot }
+
+pub data Point { x: Integer, y: Integer }
+
+// A square that has one corner at (0, 0) and the next at `side`. It may be tilted.
+pub data Cell { side: Point } where not side.is_zero()
+
+// Whether copies of this cell make up `screen`. See `cell_has_no_seam`.
+pub spec fn Cell.tiles(self, screen: Screen) -> Bool { @side.is_dot_of(screen) }
+
+spec fn Point.is_dot_of(self, screen: Screen) -> Bool { screen.has_dot_at(@x.value(), @y.value()) }
+
+// Returns the smallest cell that tiles every screen of `set`. Its side points right, or up and
+// right.
+pub fn common_cell(set: [Screen]) -> Cell {
+  claim every screen in set { result.tiles(screen) }
+
+  var side = Point(1, 0)
+  for at, screen in set {
+    invariant every earlier in set[..at] { side.is_dot_of(earlier) }
+
+    side = side.times(smallest_factor(side, screen))
+  }
+
+  Cell { side: side.times(side.turn_to_first_quadrant()) }
+}
+
+// Returns the width of the smallest upright square that repeats wherever this cell does.
+pub fn Cell.upright_width(self) -> Integer {
+  claim every screen: Screen {
+    if @tiles(screen) { screen.has_dot_at(result.value(), 0) }
+  }
+
+  divisor = @side.x.magnitude.gcd(@side.y.magnitude).to_integer()
+  corner = @side.times(@side.mirrored().shrunk(divisor))
+  if not corner.y.is_zero() { panic("a number times its mirror image is real") }
+  corner.x
+}
+
+// Returns the length of the cell's side, in pixels.
+pub fn Cell.width(self) -> F64 { (@side.norm().to_float() else F64.infinity()).sqrt() }
+
+// Returns the smallest number that takes `side` to a dot of `screen`, by Euclid's extended
+// algorithm.
+fn smallest_factor(side: Point, screen: Screen) -> Point {
+  claim screen.has_dot_at(product_x(side, result), product_y(side, result))
+
+  var earlier = Row { factor: Point(0, 0), remainder: Point(screen.x, screen.y) }
+  var latest = Row { factor: Point(1, 0), remainder: side }
+  proof steps_end_on_dot(screen, -1, 0)
+  proof steps_end_on_dot(screen, 0, 0)
+  while not latest.remainder.is_zero() {
+    invariant earlier.holds(side, screen) and latest.holds(side, screen)
+
+    quotient = earlier.remainder.nearest_quotient(latest.remainder)
+    next = Row {
+      factor: earlier.factor.minus(latest.factor.times(quotient)),
+      remainder: earlier.remainder.minus(latest.remainder.times(quotient)),
+    }
+
+    proof rows_combine(earlier, latest, next, quotient, side, screen)
+    earlier = replace(edit latest, next)
+  }
+
+  latest.factor
+}
+
+// One row of Euclid's algorithm: the side times `factor` is `remainder` away from a dot.
+data Row { factor: Point, remainder: Point }
+
+spec fn Row.dot_x(self, side: Point) -> Int { product_x(side, @factor) - @remainder.x.value() }
+spec fn Row.dot_y(self, side: Point) -> Int { product_y(side, @factor) - @remainder.y.value() }
+
+spec fn Row.holds(self, side: Point, screen: Screen) -> Bool {
+  screen.has_dot_at(@dot_x(side), @dot_y(side))
+}
+
+fn Point.new(x: Int, y: Int) -> Point { Point { x: Integer.from_int(x), y: Integer.from_int(y) } }
+fn Point.is_zero(self) -> Bool { @x.is_zero() and @y.is_zero() }
+fn Point.norm(self) -> Integer { @x.mul(@x).add(@y.mul(@y)) }
+fn Point.mirrored(self) -> Point { Point { x: @x, y: @y.neg() } }
+fn Point.minus(self, other: Point) -> Point { Point { x: @x.sub(other.x), y: @y.sub(other.y) } }
+
+spec fn product_x(a: Point, b: Point) -> Int {
+  a.x.value() * b.x.value() - a.y.value() * b.y.value()
+}
+
+spec fn product_y(a: Point, b: Point) -> Int {
+  a.x.value() * b.y.value() + a.y.value() * b.x.value()
+}
+
+fn Point.times(self, other: Point) -> Point {
+  claim result.x.value() == product_x(self, other) and result.y.value() == product_y(self, other)
+  claim every screen: Screen {
+    if @is_dot_of(screen) { result.is_dot_of(screen) }
+  } by {
+    multiple_is_dot(screen, @x.value(), @y.value(), other.x.value(), other.y.value())
+  }
+
+  Point { x: @x.mul(other.x).sub(@y.mul(other.y)), y: @x.mul(other.y).add(@y.mul(other.x)) }
+}
+
+// Divides by a real number, and rounds to the nearest point.
+fn Point.shrunk(self, divisor: Integer) -> Point {
+  Point {
+    x: @x.div_rounded(divisor, :half_even) else panic("the divisor isn't zero"),
+    y: @y.div_rounded(divisor, :half_even) else panic("the divisor isn't zero"),
+  }
+}
+
+fn Point.nearest_quotient(self, divisor: Point) -> Point {
+  @times(divisor.mirrored()).shrunk(divisor.norm())
+}
+
+fn Point.turn_to_first_quadrant(self) -> Point {
+  match (@x.sign(), @y.sign()) {
+    (1, 0) | (1, 1) => Point(1, 0)
+    (0, 1) | (-1, 1) => Point(0, -1)
+    (-1, 0) | (-1, -1) => Point(-1, 0)
+    else => Point(0, 1)
+  }
+}
+
+proof fn rows_combine(a: Row, b: Row, next: Row, quotient: Point, side: Point, screen: Screen) {
+  require a.holds(side, screen), b.holds(side, screen)
+  require next.factor.x.value() == a.factor.x.value() - product_x(b.factor, quotient)
+  require next.factor.y.value() == a.factor.y.value() - product_y(b.factor, quotient)
+  require next.remainder.x.value() == a.remainder.x.value() - product_x(b.remainder, quotient)
+  require next.remainder.y.value() == a.remainder.y.value() - product_y(b.remainder, quotient)
+  claim next.holds(side, screen)
+
+  x = b.dot_x(side) * quotient.x.value() - b.dot_y(side) * quotient.y.value()
+  y = b.dot_x(side) * quotient.y.value() + b.dot_y(side) * quotient.x.value()
+  multiple_is_dot(screen, b.dot_x(side), b.dot_y(side), quotient.x.value(), quotient.y.value())
+  difference_is_dot(screen, a.dot_x(side), a.dot_y(side), x, y)
+  prove next.dot_x(side) == a.dot_x(side) - x
+  prove next.dot_y(side) == a.dot_y(side) - y
+}
