@@ -1,0 +1,115 @@
+// The small sums of frequencies that are tested for beats. A sum is a list with a Weight for each
+// ink.
+
+pub const max_order = 8
+
+// How many frequencies a sum may add up. Two inks beat at order 2, and three inks at order 3.
+pub type Order = Int where 2 <= it <= max_order
+
+pub type Count = Int where -max_order <= it <= max_order
+
+// How many times a sum counts a screen's frequency along its step, and the one across it.
+pub data Weight { along: Count, across: Count }
+
+pub fn Weight.order(self) -> Size { @along.abs() + @across.abs() }
+
+pub fn order_of(weights: [Weight]) -> Int { weights.sum(weight => weight.order()) }
+
+// A sum is tested if it's small and has two inks or more. One ink's frequencies are just its dots.
+pub spec fn is_tested(weights: [Weight], ink_count: Int, order: Int) -> Bool {
+  weights.size == ink_count
+    and weights.sum(weight => weight.order()) <= order
+    and weights.count(weight => weight.order() > 0) >= 2
+}
+
+pub fn tested(ink_count: Size, order: Order) -> List<List<Weight>> {
+  claim every weights: List<Weight> {
+    if is_tested(weights, ink_count, order) { result.has(weights) }
+  }
+
+  claim every weights in result { is_tested(weights, ink_count, order) }
+
+  sums_up_to(ink_count, order).filter(weights => weights.count(weight => weight.order() > 0) >= 2)
+}
+
+// Turning each weight by a quarter turns the beat and keeps its period, so sums come in fours.
+// This is true of one of each four, which stands for them in reports.
+pub fn is_first_turn(weights: [Weight]) -> Bool {
+  weights.first_where(weight => weight.order() > 0) is some(first)
+    and first.along > 0
+    and first.across >= 0
+}
+
+// Returns each weight of at most this order, including the one that leaves its ink out.
+pub fn weights_up_to(order: Count) -> List<Weight> {
+  require order >= 0
+  claim every weight: Weight { result.has(weight) == (weight.order() <= order) }
+
+  var weights = List<Weight>()
+  for along in -order..order + 1 {
+    invariant every weight: Weight {
+      weights.has(weight) == (weight.order() <= order and weight.along < along)
+    }
+
+    for across in -order..order + 1 {
+      invariant every weight: Weight {
+        weights.has(weight)
+          == (weight.order() <= order and (weight.along, weight.across) < (along, across))
+      }
+
+      next = Weight { along, across }
+      if next.order() <= order { weights.push(next) }
+    }
+  }
+
+  weights
+}
+
+fn sums_up_to(ink_count: Size, order: Count) -> List<List<Weight>> {
+  require order >= 0
+  claim every weights: List<Weight> {
+    if weights.size == ink_count and weights.sum(weight => weight.order()) <= order {
+      result.has(weights)
+    }
+  }
+
+  claim every weights in result {
+    weights.size == ink_count and weights.sum(weight => weight.order()) <= order
+  }
+
+  if ink_count == 0 { return [[]] }
+
+  var found = List<List<Weight>>()
+  lasts = weights_up_to(order)
+  for at, last in lasts {
+    invariant every weights in found {
+      weights.size == ink_count and weights.sum(weight => weight.order()) <= order
+    }
+
+    invariant every weights: List<Weight> {
+      if weights.size == ink_count
+          and weights.sum(weight => weight.order()) <= order
+          and lasts[..at].has(weights[ink_count - 1]) {
+        found.has(weights)
+      }
+    }
+
+    starts = sums_up_to(ink_count - 1, order - last.order())
+    ended = starts.map(start => start + [last])
+    prove every weights: List<Weight> {
+      if weights.size == ink_count
+          and weights.sum(weight => weight.order()) <= order
+          and weights[ink_count - 1] == last {
+        ended.has(weights)
+      }
+    } by {
+      prove weights == weights[..ink_count - 1] + [last]
+      prove weights[..ink_count - 1].sum(weight => weight.order()) <= order - last.order()
+      prove starts.has(weights[..ink_count - 1])
+    }
+
+    found.append(ended)
+  }
+
+  found
+}

@@ -1,0 +1,34 @@
+fn sum_of(pairs: [(Int, Int)]) -> List<Weight> {
+  pairs.map(((along, across)) => Weight { along, across })
+}
+
+test "two inks have four sums of order 2" {
+  expect tested(2, 2).filter(weights => is_first_turn(weights)) == [
+    sum_of([(1, 0), (-1, 0)]),
+    sum_of([(1, 0), (0, -1)]),
+    sum_of([(1, 0), (0, 1)]),
+    sum_of([(1, 0), (1, 0)]),
+  ]
+}
+
+test "order 3 has diagonals and triples, but no ink by itself" {
+  all = tested(3, 3)
+  expect all.has(sum_of([(1, 1), (0, 0), (-1, 0)])) and all.has(sum_of([(1, 0), (0, 1), (-1, 0)]))
+  expect not all.has(sum_of([(2, 1), (0, 0), (0, 0)]))
+  expect not all.has(sum_of([(1, 1), (1, 1), (0, 0)]))
+  expect all.size == 3 * (4 * 4 + 2 * 4 * 8) + 4 * 4 * 4
+}
+
+test "each sum is listed once, and one of its four turns stands for it" {
+  all = tested(each(2..=4), each(2..=4))
+  expect Set.of(all).size == all.size
+  for weights in all {
+    var turned = copy weights, firsts = 0
+    for _ in 0..4 {
+      turned = turned.map(weight => Weight { along: -weight.across, across: weight.along })
+      if is_first_turn(turned) { firsts += 1 }
+    }
+
+    expect firsts == 1
+  }
+}
