@@ -1,0 +1,195 @@
+// Tests a set of screens for beats. Every decision here is made in exact fractions, and floats are
+// only for showing a beat.
+
+import big { Integer }
+import ./screens { Screen }
+import ./sums { Order, Weight }
+
+pub type Dpi = Int where it >= 1, "has to be at least 1"
+pub type Millimeters = Decimal(3)
+
+pub const mm_per_inch = 25.4
+const micrometers_per_inch = 25_400
+
+// The user's test: no sum up to `order` may have bands more than `limit` apart when it's printed.
+pub data Test { dpi: Dpi, limit: Millimeters, order: Order } where limit > 0
+
+// A frequency of (x / per, y / per) cycles for each pixel.
+data Frequency { x: Integer, y: Integer, per: Integer }
+spec data Fraction { x: Int, y: Int, per: Int }
+
+// A screen with the step (x, y) has the frequencies (x, y) / area and (-y, x) / area.
+spec fn true_frequency(set: [Screen], weights: [Weight], ink_count: Int) -> Fraction {
+  claim result.per > 0
+
+  if not (1 <= ink_count <= min(set.size, weights.size)) { return Fraction { x: 0, y: 0, per: 1 } }
+
+  others = true_frequency(set, weights, ink_count - 1)
+  screen = set[ink_count - 1]
+  weight = weights[ink_count - 1]
+  if weight.along == 0 and weight.across == 0 { return others }
+
+  Fraction {
+    x: others.x * screen.area() + others.per * (weight.along * screen.x - weight.across * screen.y),
+    y: others.y * screen.area() + others.per * (weight.along * screen.y + weight.across * screen.x),
+    per: others.per * screen.area(),
+  }
+}
+
+pub spec fn cancels(set: [Screen], weights: [Weight]) -> Bool {
+  sum = true_frequency(set, weights, set.size)
+  sum.x == 0 and sum.y == 0
+}
+
+pub spec fn is_too_coarse(set: [Screen], weights: [Weight], test: Test) -> Bool {
+  not cancels(set, weights) and is_past_limit(true_frequency(set, weights, set.size), test)
+}
+
+// A beat's bands are per / √(x² + y²) pixels apart, and a pixel is 25,400 / dpi micrometers wide.
+spec fn is_past_limit(sum: Fraction, test: Test) -> Bool {
+  square(sum.per * 25_400) > square(test.limit.units * test.dpi) * (square(sum.x) + square(sum.y))
+}
+
+spec fn square(n: Int) -> Int { n * n }
+
+// A set that has passed the test. Only `approve` makes one.
+pub type Approved { pub readonly set: List<Screen>, pub readonly test: Test }
+  claim has_no_coarse_beat(@set, @test)
+
+pub spec fn has_no_coarse_beat(set: [Screen], test: Test) -> Bool {
+  every weights: List<Weight> {
+    if sums.is_tested(weights, set.size, test.order) { not is_too_coarse(set, weights, test) }
+  }
+}
+
+pub fn approve(set: [Screen], test: Test) -> Approved? {
+  claim (result is not none) == has_no_coarse_beat(set, test)
+  claim if result is some(approved) { approved.set == set and approved.test == test }
+
+  tested = sums.tested(set.size, test.order)
+  for at, weights in tested {
+    invariant every passed in tested[..at] { not is_too_coarse(set, passed, test) }
+
+    if beat_of(set, weights, test) is some(beat) and beat.is_too_coarse { return none }
+  }
+
+  Approved { set, test }
+}
+
+// A sum that doesn't cancel exactly, and so makes bands, however fine or faint.
+pub type Beat {
+  pub readonly weights: List<Weight>,
+  pub readonly is_too_coarse: Bool,
+  frequency: Frequency,
+}
+
+// Returns the distance from one band to the next, in pixels.
+pub fn Beat.period(self) -> F64 {
+  (x, y) = @frequency.to_floats()
+  1.0 / x.hypot(y)
+}
+
+// Returns the direction in which the bands run, from 0 up to 180 degrees.
+pub fn Beat.band_angle(self) -> F64 {
+  (x, y) = @frequency.to_floats()
+  (y.atan2(x).to_degrees() + 270.0) % 180.0
+}
+
+// Returns none if the frequencies cancel exactly.
+fn beat_of(set: [Screen], weights: [Weight], test: Test) -> Beat? {
+  require weights.size == set.size
+  claim (result is none) == cancels(set, weights)
+  claim if result is some(beat) {
+    beat.weights == weights and beat.is_too_coarse == is_too_coarse(set, weights, test)
+  }
+
+  frequency = frequency_of(set, weights)
+  if frequency.x.is_zero() and frequency.y.is_zero() { return none }
+
+  Beat { weights, is_too_coarse: frequency.is_slower_than_limit(test), frequency }
+}
+
+fn Frequency.is_slower_than_limit(self, test: Test) -> Bool {
+  claim result == is_past_limit(@value(), test)
+
+  period = @per.mul_int(micrometers_per_inch)
+  limit = Integer.from_int(test.limit.units).mul_int(test.dpi)
+  squared(period).compare(squared(limit).mul(squared(@x).add(squared(@y)))) > 0
+}
+
+fn squared(n: Integer) -> Integer {
+  claim result.value() == square(n.value())
+
+  n.mul(n)
+}
+
+fn frequency_of(set: [Screen], weights: [Weight]) -> Frequency {
+  require weights.size == set.size
+  claim result.value() == true_frequency(set, weights, set.size)
+
+  var sum = Frequency { x: Integer.from_int(0), y: Integer.from_int(0), per: Integer.from_int(1) }
+  for ink, screen in set {
+    invariant sum.value() == true_frequency(set, weights, ink)
+
+    Weight { along, across } = weights[ink]
+    if along == 0 and across == 0 { continue }
+
+    area = screen.area()
+    sum = Frequency {
+      x: sum.x.mul_int(area).add(sum.per.mul_int(along * screen.x - across * screen.y)),
+      y: sum.y.mul_int(area).add(sum.per.mul_int(along * screen.y + across * screen.x)),
+      per: sum.per.mul_int(area),
+    }
+  }
+
+  sum
+}
+
+spec fn Frequency.value(self) -> Fraction {
+  Fraction { x: @x.value(), y: @y.value(), per: @per.value() }
+}
+
+fn Frequency.to_floats(self) -> (F64, F64) {
+  x = @x.divide_to_float(@per) else panic("a frequency is at most a few cycles for each pixel")
+  y = @y.divide_to_float(@per) else panic("a frequency is at most a few cycles for each pixel")
+  (x, y)
+}
+
+// All that the tested sums do in one set. Each is here in one of its four turns.
+pub data Survey {
+  exact: List<List<Weight>>,  // The lowest order comes first.
+  near: List<Beat>,           // The slowest comes first.
+}
+
+pub fn survey(set: [Screen], test: Test) -> Survey {
+  claim every weights in result.exact { cancels(set, weights) }
+  claim every beat in result.near {
+    not cancels(set, beat.weights) and beat.is_too_coarse == is_too_coarse(set, beat.weights, test)
+  }
+
+  claim every weights: List<Weight> {
+    if sums.is_tested(weights, set.size, test.order) and sums.is_first_turn(weights) {
+      result.exact.has(weights) or any beat in result.near { beat.weights == weights }
+    }
+  }
+
+  var exact = List<List<Weight>>(), near = List<Beat>()
+  listed = sums.tested(set.size, test.order).filter(weights => sums.is_first_turn(weights))
+  for at, weights in listed {
+    invariant every sum in exact { cancels(set, sum) }
+    invariant every beat in near {
+      not cancels(set, beat.weights)
+        and beat.is_too_coarse == is_too_coarse(set, beat.weights, test)
+    }
+
+    invariant every sum in listed[..at] {
+      exact.has(sum) or any beat in near { beat.weights == sum }
+    }
+
+    if beat_of(set, weights, test) is some(beat) { near.push(beat) } else { exact.push(weights) }
+  }
+
+  exact.sort_by(weights => sums.order_of(weights))
+  near.sort_by(beat => -beat.period())
+  Survey { exact, near }
+}

@@ -1,0 +1,67 @@
+type Short = Int where -12 <= it <= 12
+data ShortStep { x: Short, y: Short } where x != 0 or y != 0
+type Pixels = Int where 1 <= it <= 150
+
+fn set_of(steps: [(Int, Int)]) -> List<Screen> { steps.map(((x, y)) => Screen { x, y }) }
+
+fn sum_of(pairs: [(Int, Int)]) -> List<Weight> {
+  pairs.map(((along, across)) => Weight { along, across })
+}
+
+// At 254 dpi, a pixel is a tenth of a millimeter.
+fn limit_of(limit: Millimeters, order: Order) -> Test { Test { dpi: 254, limit, order } }
+
+test "a beat that's exactly at the limit passes, and one a micrometer over it doesn't" {
+  set = set_of([(10, 0), (11, 0)])
+  expect approve(set, limit_of(11, 2)) is not none
+  expect approve(set, limit_of(10.999, 2)) is none
+
+  slowest = survey(set, limit_of(10.999, 2)).near[0]
+  expect slowest.weights == sum_of([(1, 0), (-1, 0)]) and slowest.is_too_coarse
+  expect slowest.period().to_fixed(6) == "110.000000" and slowest.band_angle() == 90.0
+}
+
+test "three inks can beat when no two of them do" {
+  set = set_of([(13, 3), (3, 13), (9, 9)])
+  expect approve(set, limit_of(5, 2)) is not none
+  expect approve(set, limit_of(5, 3)) is none
+  expect survey(set, limit_of(5, 3)).near[0].weights == sum_of([(1, 0), (-1, 0), (0, 1)])
+}
+
+test "frequencies that cancel exactly make no beat" {
+  set = set_of([(12, 4), (4, 12), (10, 10)])
+  expect survey(set, limit_of(5, 3)).exact == [sum_of([(1, 0), (-1, 0), (0, 1)])]
+  expect approve(set, limit_of(5, 3)) is not none
+}
+
+test "two inks on one grid cancel, whichever step names it" {
+  expect survey(set_of([(5, 2), (-2, 5)]), limit_of(5, 2)).exact == [sum_of([(1, 0), (0, 1)])]
+}
+
+test "a sum that misses zero by less than a trillionth doesn't cancel" {
+  found = survey(set_of([(14_998, 0), (14_999, 0), (15_000, 0)]), limit_of(5, 4))
+  expect found.exact.is_empty()
+  expect found.near[0].weights == sum_of([(1, 0), (-2, 0), (1, 0)])
+  expect found.near[0].period().round() == F64(14_998 * 14_999 * 15_000 / 2)
+}
+
+// The printer's formula for two rulings, which knows nothing of sums or fractions.
+fn textbook_period(a: ShortStep, b: ShortStep) -> F64 {
+  p = F64(a.x).hypot(F64(a.y))
+  q = F64(b.x).hypot(F64(b.y))
+  between = F64(a.y).atan2(F64(a.x)) - F64(b.y).atan2(F64(b.x))
+  p * q / (p * p + q * q - 2.0 * p * q * max(between.cos().abs(), between.sin().abs())).sqrt()
+}
+
+test "two inks beat as the textbook says" (a: ShortStep, b: ShortStep, limit: Pixels) {
+  set = set_of([(a.x, a.y), (b.x, b.y)])
+  rule = limit_of(Millimeters.units(100 * limit), 2)
+  found = survey(set, rule)
+  is_same_grid = [(a.x, a.y), (-a.y, a.x), (-a.x, -a.y), (a.y, -a.x)].has((b.x, b.y))
+  expect found.exact.size == if is_same_grid { 1 } else { 0 }
+  if is_same_grid { return }
+
+  period = textbook_period(a, b)
+  expect (found.near[0].period() - period).abs() < 1e-6
+  expect (approve(set, rule) is none) == (period > F64(limit) + 1e-6)
+}
