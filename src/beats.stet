@@ -14,6 +14,10 @@ const micrometers_per_inch = 25_400
 // The user's test: no sum up to `order` may have bands more than `limit` apart when it's printed.
 pub data Test { dpi: Dpi, limit: Millimeters, order: Order } where limit > 0
 
+pub fn Test.limit_in_pixels(self) -> F64 {
+  F64(@limit.units) * F64(@dpi) / F64(micrometers_per_inch)
+}
+
 // A frequency of (x / per, y / per) cycles for each pixel.
 data Frequency { x: Integer, y: Integer, per: Integer }
 spec data Fraction { x: Int, y: Int, per: Int }

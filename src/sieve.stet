@@ -1,0 +1,80 @@
+// A quick test in floats, which lets the search drop a screen that's sure to make a coarse beat
+// with the ones chosen so far. It never passes a set: close calls are left to `beats.approve`.
+
+import ./beats { Test }
+import ./screens { Screen }
+import ./sums { Order, Weight }
+
+// A sum is at most 8 cycles for each pixel, so rounding moves it by much less than this.
+const margin = 1e-12
+
+// A frequency, in cycles for each pixel.
+data Wave { x: F64, y: F64 }
+
+// `all[n]` has the sums of order n of the chosen screens, and `newest[n]` those that involve the
+// latest one. They stop one short of the test's order, which leaves room for another screen.
+pub type Sieve {
+  order: Order,
+  lowest_allowed: F64,
+  weights: Frozen<List<Weight>>,
+  all: List<List<Wave>>,
+  newest: List<List<Wave>>,
+}
+
+pub fn Sieve.new(test: Test) -> Sieve {
+  newest = List.filled(test.order, List<Wave>())
+  var all = copy newest
+  all[0].push(Wave { x: 0.0, y: 0.0 })
+
+  weights = sums.weights_up_to(test.order - 1).filter(weight => sums.is_first_turn([weight]))
+  Sieve {
+    order: test.order,
+    lowest_allowed: 1.0 / test.limit_in_pixels(),
+    weights: Frozen.of(weights),
+    all,
+    newest,
+  }
+}
+
+// Returns the sieve for the screens that were chosen and this one.
+pub fn Sieve.adding(self, screen: Screen) -> Sieve {
+  var newest = List.filled(@order, List<Wave>())
+  for weight in @weights {
+    Wave { x, y } = wave_of(screen, weight)
+    for rest in 0..@order - weight.order() {
+      for sum in @all[rest] {
+        for (turned_x, turned_y) in [(x, y), (-y, x), (-x, -y), (y, -x)] {
+          newest[rest + weight.order()].push(Wave { x: sum.x + turned_x, y: sum.y + turned_y })
+        }
+      }
+    }
+  }
+
+  all = List.filled_by(@order, order => @all[order] + newest[order])
+  Sieve { ..self, all, newest }
+}
+
+// Only looks at sums that involve the latest screen, since the earlier sieves have seen the rest.
+pub fn Sieve.rules_out(self, screen: Screen) -> Bool {
+  highest = max(@lowest_allowed - margin, 0.0)
+  for weight in @weights {
+    wave = wave_of(screen, weight)
+    for rest in 1..=@order - weight.order() {
+      for sum in @newest[rest] {
+        x = sum.x + wave.x
+        y = sum.y + wave.y
+        if margin * margin < x * x + y * y < highest * highest { return true }
+      }
+    }
+  }
+
+  false
+}
+
+fn wave_of(screen: Screen, weight: Weight) -> Wave {
+  area = F64(screen.area())
+  Wave {
+    x: F64(weight.along * screen.x - weight.across * screen.y) / area,
+    y: F64(weight.along * screen.y + weight.across * screen.x) / area,
+  }
+}
