@@ -1,0 +1,86 @@
+// Chooses a grid for each ink, so that the set passes the test and drifts as little as it can.
+
+import ./beats { Approved, Test }
+import ./grids { Grid }
+import ./screens { Screen }
+import ./sieve { Sieve }
+
+pub type Count = Int where it >= 1, "has to be at least 1"
+
+// One ink's grids, with the least drift first.
+pub type Choices = List<Grid> where it.size > 0
+
+// `drift` is the total of the grids' drifts.
+pub data Ranked { approved: Approved, drift: Int }
+
+// Returns the `count` passing sets that drift least, with the best first.
+pub fn best_sets(choices: [Choices], test: Test, count: Count) -> List<Ranked> {
+  claim every ranked in result { beats.has_no_coarse_beat(ranked.approved.set, test) }
+
+  var search = Search { test, count, set: choices.map(grids => grids[0].screen) }
+  open = List.filled_by(choices.size, ink => Open { ink, grids: choices[ink] })
+  search.complete(open, Sieve(test), 0)
+  search.best
+}
+
+// `set` is the one being tried. An ink's place in it means nothing while that ink is open.
+type Search { test: Test, count: Count, set: List<Screen>, best: List<Ranked> = [] }
+  claim every ranked in @best { ranked.approved.test == @test }
+
+// An ink that has no grid yet, with those that the choices so far haven't ruled out.
+data Open { ink: Size, grids: Choices }
+
+// Tries each way to give the open inks a grid. The other inks have drifted by `drift`.
+fn Search.complete(edit self, open: [Open], sieve: Sieve, drift: Int) {
+  claim @test == old @test
+
+  // Starting with the ink that has the fewest grids left finds dead ends soonest.
+  next = open.find_min_by(each => each.grids.size) else return @offer(drift)
+  least_of_others = open.sum(each => each.grids[0].drift) - open[next].grids[0].drift
+  for grid in open[next].grids {
+    slack = @drift_to_beat() - (drift + grid.drift + least_of_others)
+    if slack < 0 { return }
+
+    @set[open[next].ink] = grid.screen
+    finer = sieve.adding(grid.screen)
+    if narrowed(open, next, finer, slack) is some(rest) {
+      @complete(rest, finer, drift + grid.drift)
+    }
+  }
+}
+
+// Returns the open inks apart from `chosen`, without the grids that the sieve rules out or that
+// would add more than `slack` to the drift. Returns none if that leaves an ink with no grid.
+fn narrowed(open: [Open], chosen: Size, sieve: Sieve, slack: Int) -> List<Open>? {
+  var rest = List<Open>()
+  for at, each in open {
+    if at == chosen { continue }
+
+    least = each.grids[0].drift
+    grids =
+      each.grids.filter(grid => grid.drift - least <= slack and not sieve.rules_out(grid.screen))
+    rest.push(Open { ink: each.ink, grids: try Choices.of(grids) })
+  }
+
+  rest
+}
+
+fn Search.drift_to_beat(self) -> Int {
+  if @best.size < @count { Int.max_value() } else { @best[@count - 1].drift }
+}
+
+fn Search.offer(edit self, drift: Int) {
+  approved = beats.approve(@set, @test) else return
+  ranked = Ranked { approved, drift }
+  @best.insert(@best.partition_point(other => other.is_before(ranked)), ranked)
+  if @best.size > @count { _ = @best.pop() }
+}
+
+// Ties go by the steps, so that asking for more sets never reorders the first ones.
+fn Ranked.is_before(self, other: Ranked) -> Bool {
+  (@drift, @steps()) < (other.drift, other.steps())
+}
+
+fn Ranked.steps(self) -> List<(Int, Int)> {
+  @approved.set.map(screen => (Int(screen.x), Int(screen.y)))
+}
