@@ -3,6 +3,9 @@
 
 pub const max_order = 8
 
+// The most weights that `tested` should be asked to list, which take several hundred megabytes.
+const max_weights = 20_000_000
+
 // How many frequencies a sum may add up. Two inks beat at order 2, and three inks at order 3.
 pub type Order = Int where 2 <= it <= max_order
 
@@ -30,6 +33,21 @@ pub fn tested(ink_count: Size, order: Order) -> List<List<Weight>> {
   claim every weights in result { is_tested(weights, ink_count, order) }
 
   sums_up_to(ink_count, order).filter(weights => weights.count(weight => weight.order() > 0) >= 2)
+}
+
+// The number of sums grows so fast with the order that a modest request could use up all memory.
+pub fn are_too_many(ink_count: Size, order: Order) -> Bool {
+  // counts[n] is how many sums of order n the inks so far have. One ink has 4n weights of order n.
+  var counts = List.filled_by(order + 1, n => if n == 0 { 1 } else { 0 })
+  for _ in 0..ink_count {
+    for n in reverse 1..order + 1 {
+      for own in 1..=n { counts[n] += 4 * own * counts[n - own] }
+    }
+
+    if counts.sum() > max_weights / ink_count { return true }
+  }
+
+  false
 }
 
 // Turning each weight by a quarter turns the beat and keeps its period, so sums come in fours.

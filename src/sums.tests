@@ -32,3 +32,8 @@ test "each sum is listed once, and one of its four turns stands for it" {
     expect firsts == 1
   }
 }
+
+test "only a high order with many inks is too much" {
+  expect not are_too_many(4, 8) and not are_too_many(8, 6) and not are_too_many(12, 4)
+  expect are_too_many(8, 7) and are_too_many(12, 5) and are_too_many(1_000_000, 2)
+}

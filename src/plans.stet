@@ -1,0 +1,72 @@
+// Turns what the user asked for into the sets that the report and the proof image show.
+
+import ./beats { Millimeters, Test }
+import ./grids { Tolerance }
+import ./inks { Ink }
+import ./screens { Screen }
+import ./search { Choices, Ranked }
+import ./sums
+
+// The usual angles put two inks 15° apart, which alone makes bands nearly four dots apart.
+const default_limit_in_dots = 5.0
+
+pub data Request {
+  inks: List<Ink>,
+  test: Test,
+  tolerance: Tolerance,
+  set_count: search.Count,
+  grid_count: search.Count,  // For each ink.
+}
+
+// `rejected` has each ink's nearest grid, if that set fails the test. It shows what's in the way.
+pub type Plan {
+  pub readonly request: Request,
+  pub readonly recommended: List<Ranked>,
+  pub readonly rejected: List<Screen>?,
+  pub readonly has_untried_grids: Bool,
+}
+  claim every ranked in @recommended {
+    beats.has_no_coarse_beat(ranked.approved.set, @request.test)
+  }
+  claim if @rejected is some(set) { not beats.has_no_coarse_beat(set, @request.test) }
+
+pub type Refusal = repeated_name(Text) | too_many_sums | no_grid(name: Text)
+
+pub fn make(request: Request) -> Plan {
+  claim if succeeds { result.request.test == request.test }
+
+  if sums.are_too_many(request.inks.size, request.test.order) { fail Refusal.too_many_sums }
+
+  var names = Set<Text>(), choices = List<Choices>(), has_untried_grids = false
+  for ink in request.inks {
+    if not names.add(ink.name) { fail Refusal.repeated_name(ink.name) }
+
+    nearby = grids.nearby(ink, request.tolerance, request.grid_count)
+    if nearby.has_more { has_untried_grids = true }
+    choices.push(Choices.of(nearby.grids) else fail Refusal.no_grid(ink.name))
+  }
+
+  nearest = choices.map(options => options[0].screen)
+  Plan {
+    request,
+    recommended: search.best_sets(choices, request.test, request.set_count),
+    rejected: if beats.approve(nearest, request.test) is none { nearest } else { none },
+    has_untried_grids,
+  }
+}
+
+pub fn widest_spacing(wanted: [Ink]) -> F64 {
+  require wanted.size > 0
+
+  widest = wanted.max_by(ink => ink.spacing) else panic("there's an ink")
+  widest.spacing
+}
+
+// The limit for a user who gives none.
+pub fn default_limit(wanted: [Ink], dpi: beats.Dpi) -> Millimeters {
+  require wanted.size > 0
+
+  length = default_limit_in_dots * widest_spacing(wanted) / F64(dpi) * beats.mm_per_inch
+  rounded = Millimeters.from_float(length, :half_even) else panic("50,000 inches fit in a Decimal")
+  max(rounded, Millimeters.units(1))  // A limit of zero would mean nothing.
+}
