@@ -1,0 +1,146 @@
+// Writes a plan as text.
+
+import unicode
+import ./beats { Beat, Dpi, mm_per_inch }
+import ./cells
+import ./grids
+import ./inks { Ink }
+import ./plans { Plan, Request }
+import ./screens { Screen }
+import ./sums { Weight }
+
+// Each list of sums is cut to `shown` lines.
+pub fn write(plan: Plan, shown: Size) -> Text {
+  request = plan.request
+  var sections: List<Text> = [heading(request.test)]
+  for at, ranked in plan.recommended {
+    percent = F64(ranked.drift) / F64(request.inks.size) / 1e4
+    title = "SET {at + 1}: recommended, {percent.to_fixed(1)}% from what you asked for"
+    sections.push(describe(title, ranked.approved.set, request, shown))
+  }
+
+  if plan.rejected is some(set) {
+    title = "REJECTED: the nearest grids make bands that are too coarse"
+    sections.push(describe(title, set, request, shown))
+  }
+
+  if plan.recommended.is_empty() {
+    sections.push(
+      "No set passed. Try other angles or spacings for the inks behind those bands, a higher\n"
+        + "--limit, or a wider --spacing-tolerance or --angle-tolerance.\n"
+    )
+  }
+
+  if plan.has_untried_grids {
+    sections.push(
+      "Only each ink's nearest {request.grid_count.with_noun("grid was", "grids were")} tried. To try more, raise --grids.\n"
+    )
+  }
+
+  sections.join("\n")
+}
+
+fn heading(test: beats.Test) -> Text {
+  """
+    At {test.dpi} dpi, with bands at most {test.limit} mm apart, testing sums of up to {test.order} frequencies.
+    A step is (right, up) in printer pixels. In a sum, ink(m,n) is m times that ink's frequency
+    along its step, plus n times the one across it.
+
+    """
+}
+
+fn describe(title: Str, set: [Screen], request: Request, shown: Size) -> Text {
+  survey = beats.survey(set, request.test)
+  body = screen_table(set, request)
+    + common_cell(set, request.test.dpi)
+    + near_list(survey.near, request, shown)
+    + exact_list(survey.exact, request.inks, shown)
+  "{title}\n{indented(body)}"
+}
+
+fn screen_table(set: [Screen], request: Request) -> Text {
+  var rows: List<List<Text>> = [["ink", "step", "tile", "lpi", "spacing", "", "angle"]]
+  for at, screen in set {
+    rows.push(screen_row(request.inks[at], screen, request.test.dpi))
+  }
+
+  unicode.format_table(rows, [:left, :left, :right, :right, :right, :right, :right, :right])
+}
+
+fn screen_row(ink: Ink, screen: Screen, dpi: Dpi) -> List<Text> {
+  turn = grids.turn(ink, screen)
+  [
+    ink.name,
+    "({screen.x}, {screen.y})",
+    "{cells.common_cell([screen]).upright_width()} px",
+    (F64(dpi) / screen.spacing()).to_fixed(2),
+    length(screen.spacing(), dpi),
+    "{signed(grids.stretch(ink, screen))}%",
+    "{(ink.angle + turn).round_to(2).to_fixed(2)}°",
+    "{signed(turn)}°",
+  ]
+}
+
+fn common_cell(set: [Screen], dpi: Dpi) -> Text {
+  cell = cells.common_cell(set)
+  upright = cell.upright_width()
+  upright_length = length(upright.to_float() else F64.infinity(), dpi)
+  """
+    Common cell: a square on the step ({cell.side.x}, {cell.side.y}), {length(cell.width(), dpi)} wide
+    Common tile: an upright square of {upright} px, {upright_length} wide
+
+    """
+}
+
+fn near_list(near: [Beat], request: Request, shown: Size) -> Text {
+  rows = near.first_items(shown).map(beat => beat_row(beat, request))
+  coarse_count = near.count(beat => beat.is_too_coarse)
+  "Nearly cancel: the slowest {rows.size} of {near.size} beats, {coarse_count} over the limit\n"
+    + indented(unicode.format_table(rows, [:right, :right, :left]))
+}
+
+fn beat_row(beat: Beat, request: Request) -> List<Text> {
+  var row: List<Text> = [
+    "{length(beat.period(), request.test.dpi)} apart",
+    "at {beat.band_angle().round() % 180.0}°",
+    sum_text(beat.weights, request.inks),
+  ]
+
+  if beat.is_too_coarse { row.push("TOO COARSE") }
+  row
+}
+
+fn exact_list(exact: [List<Weight>], wanted: [Ink], shown: Size) -> Text {
+  if exact.is_empty() { return "Cancel exactly: none\n" }
+
+  var lines = exact.first_items(shown).map(weights => sum_text(weights, wanted))
+  if exact.size > shown { lines.push("and {exact.size - shown} more") }
+
+  "Cancel exactly: no bands in register, but a slip shifts the color and a twist makes bands\n"
+    + indented(lines.join("\n"))
+}
+
+fn sum_text(weights: [Weight], wanted: [Ink]) -> Text {
+  var terms = List<Text>()
+  for at, weight in weights {
+    if weight.order() > 0 {
+      terms.push("{wanted[at].name}({weight.along},{weight.across})")
+    }
+  }
+
+  terms.join(" + ")
+}
+
+fn length(pixels: F64, dpi: Dpi) -> Text {
+  mm = pixels * mm_per_inch / F64(dpi)
+  if mm < 1e3 { return "{mm.to_fixed(3)} mm" }
+  if mm < 1e6 { return "{(mm / 1e3).to_fixed(2)} m" }
+  "over 1 km"
+}
+
+fn signed(number: F64) -> Text {
+  rounded = number.round_to(1)
+  if rounded > 0.0 { "+{rounded.to_fixed(1)}" } else { rounded.to_fixed(1) }
+}
+
+fn indented(text: Str) -> Text { text.lines().map(line => "  {line}\n").join("") }

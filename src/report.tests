@@ -1,0 +1,49 @@
+// At 254 dpi, a pixel is a tenth of a millimeter.
+fn report_on(words: [Str], limit: beats.Millimeters, order: sums.Order) -> Text {
+  request = Request {
+    inks: words.map(word => inks.parse(word, 254)),
+    test: beats.Test { dpi: 254, limit, order },
+    tolerance: grids.Tolerance { percent: 3.0, degrees: 2.0 },
+    set_count: 1,
+    grid_count: 9,
+  }
+
+  write(plans.make(request), 2)
+}
+
+test "a recommended set has its screens, its cell and its beats" {
+  expect report_on(["red:1mm:-1", "blue:1.12mm:90"], 11, 2).split_text("\n\n").list()[1..] == [
+    """
+      SET 1: recommended, 1.8% from what you asked for
+        ink   step      tile    lpi   spacing          angle
+        red   (10, 0)  10 px  25.40  1.000 mm   0.0%   0.00°  +1.0°
+        blue  (0, 11)  11 px  23.09  1.100 mm  -1.8%  90.00°   0.0°
+        Common cell: a square on the step (110, 0), 11.000 mm wide
+        Common tile: an upright square of 110 px, 11.000 mm wide
+        Nearly cancel: the slowest 2 of 4 beats, 0 over the limit
+          11.000 mm apart  at 90°  red(1,0) + blue(0,1)
+           0.740 mm apart  at 48°  red(1,0) + blue(-1,0)
+        Cancel exactly: none
+
+      """,
+  ]
+}
+
+test "a set that fails is only shown as rejected, with the inks to blame" {
+  text = report_on(["red:1mm:0", "blue:1.1mm:0"], 10.999, 2)
+  expect text.contains("REJECTED")
+    and text.contains("No set passed")
+    and not text.contains("recommended")
+  expect text.count("TOO COARSE") == 1 and text.contains("red(1,0) + blue(-1,0)  TOO COARSE")
+}
+
+test "sums that cancel exactly have a list of their own" {
+  (near, exact) = report_on(["red:1mm:0", "blue:1mm:0"], 5, 4).cut_text("Cancel exactly")
+  expect not near.contains("red(1,0) + blue(-1,0)")
+  expect exact is some(list)
+    and list.ends_with("\n    red(1,0) + blue(-1,0)\n    red(2,0) + blue(-2,0)\n    and 1 more\n")
+}
+
+expect length(25_400.0, 254) == "2.54 m"
+expect length(F64.infinity(), 254) == "over 1 km"
+expect signed(-0.01) == "0.0"
