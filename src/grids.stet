@@ -35,7 +35,9 @@ pub fn Tolerance.allows(self, ink: Ink, screen: Screen) -> Bool {
 }
 
 // Returns the nearest `count` grids of those within the tolerance.
-pub fn nearby(ink: Ink, tolerance: Tolerance, count: Size) -> Nearby {
+pub fn nearby(ink: Ink, tolerance: Tolerance, count: Int) -> Nearby {
+  require count >= 0
+
   furthest = ink.spacing * (tolerance.percent / 100.0 + tolerance.degrees.to_radians()) + 1.0
 
   // A wide spacing can have millions of grids, so look only as far as it takes to find enough.
@@ -45,7 +47,7 @@ pub fn nearby(ink: Ink, tolerance: Tolerance, count: Size) -> Nearby {
     has_more = grids.size > count
     if has_more or radius >= furthest {
       grids.sort_by(grid => grid.drift)
-      grids.truncate(count)
+      if has_more { grids.truncate(count) }
       return Nearby { grids, has_more }
     }
 

@@ -12,7 +12,7 @@ const process: [Str; 3] = ["cyan:45lpi:15", "magenta:45lpi:75", "black:45lpi:45"
 
 test "the nearest grids are rejected when they band, and others are recommended" {
   plan = make(request_for(process, 3))
-  nearest = plan.rejected else panic("the nearest grids have bands 4.9 mm apart")
+  nearest = plan.rejected else panic("the nearest grids have bands 48 mm apart")
   expect nearest == [Screen { x: 13, y: 3 }, Screen { x: 3, y: 13 }, Screen { x: 9, y: 9 }]
   expect plan.recommended.size == 3
     and plan.recommended.all(ranked => ranked.approved.set != nearest)

@@ -7,10 +7,11 @@ import ./grids
 import ./inks { Ink }
 import ./plans { Plan, Request }
 import ./screens { Screen }
+import ./search { Count }
 import ./sums { Weight }
 
 // Each list of sums is cut to `shown` lines.
-pub fn write(plan: Plan, shown: Size) -> Text {
+pub fn write(plan: Plan, shown: Count) -> Text {
   request = plan.request
   var sections: List<Text> = [heading(request.test)]
   for at, ranked in plan.recommended {
@@ -49,7 +50,7 @@ fn heading(test: beats.Test) -> Text {
     """
 }
 
-fn describe(title: Str, set: [Screen], request: Request, shown: Size) -> Text {
+fn describe(title: Str, set: [Screen], request: Request, shown: Count) -> Text {
   survey = beats.survey(set, request.test)
   body = screen_table(set, request)
     + common_cell(set, request.test.dpi)
@@ -92,8 +93,8 @@ fn common_cell(set: [Screen], dpi: Dpi) -> Text {
     """
 }
 
-fn near_list(near: [Beat], request: Request, shown: Size) -> Text {
-  rows = near.first_items(shown).map(beat => beat_row(beat, request))
+fn near_list(near: [Beat], request: Request, shown: Count) -> Text {
+  rows = near[..min(shown, near.size)].map(beat => beat_row(beat, request))
   coarse_count = near.count(beat => beat.is_too_coarse)
   "Nearly cancel: the slowest {rows.size} of {near.size} beats, {coarse_count} over the limit\n"
     + indented(unicode.format_table(rows, [:right, :right, :left]))
@@ -110,10 +111,10 @@ fn beat_row(beat: Beat, request: Request) -> List<Text> {
   row
 }
 
-fn exact_list(exact: [List<Weight>], wanted: [Ink], shown: Size) -> Text {
+fn exact_list(exact: [List<Weight>], wanted: [Ink], shown: Count) -> Text {
   if exact.is_empty() { return "Cancel exactly: none\n" }
 
-  var lines = exact.first_items(shown).map(weights => sum_text(weights, wanted))
+  var lines = exact[..min(shown, exact.size)].map(weights => sum_text(weights, wanted))
   if exact.size > shown { lines.push("and {exact.size - shown} more") }
 
   "Cancel exactly: no bands in register, but a slip shifts the color and a twist makes bands\n"

@@ -1,0 +1,75 @@
+import server/scenarios { CommandResult, run_command }
+
+const process = "--dpi 600 cyan:45lpi:15 magenta:45lpi:75 black:45lpi:45"
+
+fn with_tool(scene: fn()) { scenarios.run(main, autostart: false, scene) }
+
+fn titles(arguments: Str) -> List<Text> {
+  output = run_command(arguments).stdout
+  output.lines()
+    .filter(line => line.starts_with("SET") or line.starts_with("REJ"))
+    .map(line => "{line.cut(':').0}")
+}
+
+test "it ranks sets, and says why the nearest grids aren't among them" with scenarios {
+  with_tool(() => {
+    result = run_command(process)
+    expect result.exit_code == 0 and result.stderr == ""
+    expect result.stdout.starts_with("At 600 dpi, with bands at most 2.822 mm apart")
+    expect titles(process) == ["SET 1", "SET 2", "SET 3", "REJECTED"]
+  })
+}
+
+test "the options reach the search and the report" with scenarios {
+  with_tool(() => {
+    // The nearest grids beat at √2 × (10/178 - 1/18) cycles a pixel, or every 47.9546 mm.
+    expect titles("{process} --sets 1 --limit 47.954") == ["SET 1", "REJECTED"]
+    expect titles("{process} --sets 1 --limit 47.955") == ["SET 1"]
+    expect titles("{process} --sets 1 --order 2") == ["SET 1"]
+    expect titles("{process} --spacing-tolerance 5 --angle-tolerance 2.05") == ["REJECTED"]
+    expect run_command("{process} --sets 1 --beats 7").stdout.count("the slowest 7 of") == 2
+    expect run_command("{process} --grids 2").stdout.contains("nearest 2 grids were tried")
+  })
+}
+
+test "a count may be as large as an Int" with scenarios {
+  with_tool(() => {
+    most = Int.max_value()
+    expect run_command(
+      "--dpi 300 a:50lpi:0 b:50lpi:45 --sets {most} --beats {most} --grids {most}"
+    ).exit_code == 0
+  })
+}
+
+test "it exits with 1 if it has nothing to recommend" with scenarios {
+  with_tool(() => {
+    expect run_command("{process} --limit 0.5").exit_code == 1
+
+    result = run_command("{process} --angle-tolerance 0")
+    expect result.exit_code == 1
+      and result.stderr.contains("no whole-number grid is near enough for cyan")
+  })
+}
+
+test "a bad request exits with 2, and says what's wrong" with scenarios {
+  (arguments, message) = each(
+    ("a:45lpi:0 b:45lpi:30", "--dpi is needed"),
+    ("--dpi 0 a:45lpi:0 b:45lpi:30", "--dpi: has to be at least 1"),
+    ("--dpi 600 a:45lpi:0", "at least two inks"),
+    ("--dpi 600 a:45lpi:0 b:45:30", "b:45:30: the spacing has to be"),
+    ("--dpi 600 a:45lpi:0 a:45lpi:30", "two inks are named a"),
+    ("--dpi 600 a:45lpi:0 b:45lpi:30 --limit 0", "--limit: has to be above 0"),
+    ("--dpi 600 a:45lpi:0 b:45lpi:30 --order 1", "--order"),
+    ("--dpi 600 a:45lpi:0 b:45lpi:30 --angle-tolerance 45", "below 45"),
+    (
+      "--dpi 99 --order 8 a:9lpi:0 b:9lpi:0 c:9lpi:0 d:9lpi:0 e:9lpi:0 f:9lpi:0 g:9lpi:0",
+      "too many",
+    ),
+  )
+
+  with_tool(() => {
+    result = run_command(arguments)
+    expect result.exit_code == 2 and result.stdout == ""
+    expect result.stderr.contains(message)
+  })
+}
