@@ -1,0 +1,68 @@
+// A picture in memory, and its PNG file.
+
+import colors { Color }
+import crc
+import gzip
+
+pub type Extent = Int where 1 <= it <= 0x7fff_ffff  // This is PNG's own limit.
+
+// `bytes` has red, green and blue for each pixel, a row at a time from the top.
+pub type Picture { pub readonly width: Extent, pub readonly height: Extent, bytes: List<u8> }
+
+// A new picture is white.
+pub fn Picture.new(width: Extent, height: Extent) -> Picture {
+  Picture { width, height, bytes: List.filled(3 * width * height, u8(255)) }
+}
+
+// Prints a transparent ink over one pixel, so it only ever gets darker.
+pub fn Picture.overprint(edit self, column: Int, row: Int, ink: Color) {
+  at = @offset(column, row)
+  for channel, passed in [ink.red(), ink.green(), ink.blue()] {
+    @bytes[at + channel] = u8(Int(@bytes[at + channel]) * passed / 255)
+  }
+}
+
+pub fn Picture.color_at(self, column: Int, row: Int) -> Color {
+  at = @offset(column, row)
+  colors.rgb(@bytes[at], @bytes[at + 1], @bytes[at + 2])
+}
+
+fn Picture.offset(self, column: Int, row: Int) -> Int {
+  require 0 <= column < @width, 0 <= row < @height
+
+  3 * (row * @width + column)
+}
+
+// The file records `dpi`, so that it prints at its true size, unless that's more than PNG can hold.
+pub fn Picture.png(self, dpi: Int) -> List<u8> {
+  var file: List<u8> = [0x89, 'P', 'N', 'G', '\r', '\n', 0x1a, '\n']
+  eight_bit_rgb: [u8; 5] = [8, 2, 0, 0, 0]
+  add_chunk(edit file, "IHDR", concat([
+    u32(@width).be_bytes(),
+    u32(@height).be_bytes(),
+    eight_bit_rgb,
+  ]))
+
+  if (F64(dpi) / 0.0254).round().to_int(low: 1, high: 0x7fff_ffff) is some(per_meter) {
+    density = u32(per_meter).be_bytes()
+    in_meters: [u8; 1] = [1]
+    add_chunk(edit file, "pHYs", concat([density, density, in_meters]))
+  }
+
+  var lines = List<u8>()
+  for row in @bytes.chunks(3 * @width) {
+    lines.push(0)  // The row isn't filtered.
+    lines.extend(row)
+  }
+
+  add_chunk(edit file, "IDAT", gzip.compress(lines, format: :zlib))
+  add_chunk(edit file, "IEND", [])
+  file
+}
+
+fn add_chunk(edit file: List<u8>, kind: Str, body: [u8]) {
+  file.put_be32(u32(body.size))
+  file.extend(kind)
+  file.extend(body)
+  file.put_be32(crc.crc32(crc.crc32(0, kind), body))
+}
