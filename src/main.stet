@@ -7,6 +7,7 @@ import ./inks
 import ./plans { Plan, Request }
 import ./report
 import ./search
+import ./sheet
 import ./sums
 
 // Chooses whole-number dot grids for several inks, and tests their overlap for bands.
@@ -22,6 +23,7 @@ data Options {
   sets: search.Count = 3,  // how many sets to recommend
   beats: search.Count = 3,  // how many beats, and exact cancellations, to list for a set
   grids: search.Count = 2000,  // how many of each ink's nearest grids to try
+  proof: cli.File?,  // where to save the proof image (default: halftone-proof.png)
 } where inks.size >= 2, "give at least two inks, as in cyan:45lpi:15 black:45lpi:45"
 
 Options is cli.Cli {
@@ -51,11 +53,21 @@ fn main() -> u8 {
 fn run(options: Options) -> u8 {
   request = request_of(options)
   plan = plans.make(request) catch refusal { fail failure_of(refusal) }
-  io.write_stdout(report.write(plan, options.beats)) catch e {
-    fail Failure { trouble: :not_written, message: "the report is incomplete: {e}" }
+  print(report.write(plan, options.beats))
+
+  path: Path = if options.proof is some(file) { file.path() } else { "halftone-proof.png" }
+  io.save(path, sheet.draw(plan).png(options.dpi)) catch e {
+    fail Failure { trouble: :not_written, message: "can't save the proof image: {e}" }
   }
 
+  print("\nThe proof image is in {path}.\n")
   if plan.recommended.is_empty() { Trouble.no_set.exit_code } else { 0 }
+}
+
+fn print(text: Str) {
+  io.write_stdout(text) catch e {
+    fail Failure { trouble: :not_written, message: "the report is incomplete: {e}" }
+  }
 }
 
 fn request_of(options: Options) -> Request {

@@ -1,4 +1,4 @@
-import server/scenarios { CommandResult, run_command }
+import server/scenarios { CommandResult, read_file_bytes, run_command }
 
 const process = "--dpi 600 cyan:45lpi:15 magenta:45lpi:75 black:45lpi:45"
 
@@ -71,5 +71,25 @@ test "a bad request exits with 2, and says what's wrong" with scenarios {
     result = run_command(arguments)
     expect result.exit_code == 2 and result.stdout == ""
     expect result.stderr.contains(message)
+  })
+}
+
+test "it saves the proof image, and says where" with scenarios {
+  with_tool(() => {
+    expect run_command("{process} --proof mine.png").stdout
+      .ends_with("The proof image is in mine.png.\n")
+    expect read_file_bytes("mine.png") is some(file) and file[1..].starts_with("PNG")
+    expect read_file_bytes("halftone-proof.png") is none
+
+    expect run_command(process).exit_code == 0
+    expect read_file_bytes("halftone-proof.png") == read_file_bytes("mine.png")
+  })
+}
+
+test "if the image can't be saved, it still reports, and exits with 3" with scenarios {
+  with_tool(() => {
+    result = run_command("{process} --proof missing/mine.png")
+    expect result.exit_code == 3 and result.stderr.contains("can't save the proof image")
+    expect result.stdout.contains("SET 1") and not result.stdout.contains("The proof image is")
   })
 }
