@@ -23,6 +23,7 @@ data Options {
   sets: search.Count = 3,  // how many sets to recommend
   beats: search.Count = 3,  // how many beats, and exact cancellations, to list for a set
   grids: search.Count = 2000,  // how many of each ink's nearest grids to try
+  search_time: Duration = 30s,  // when to settle for the best sets so far
   proof: cli.File?,  // where to save the proof image (default: halftone-proof.png)
 } where inks.size >= 2, "give at least two inks, as in cyan:45lpi:15 black:45lpi:45"
 
@@ -99,6 +100,7 @@ fn request_of(options: Options) -> Request {
     },
     set_count: options.sets,
     grid_count: options.grids,
+    search_time: options.search_time,
   }
 }
 

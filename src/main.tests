@@ -93,3 +93,13 @@ test "if the image can't be saved, it still reports, and exits with 3" with scen
     expect result.stdout.contains("SET 1") and not result.stdout.contains("The proof image is")
   })
 }
+
+test "with no time to search, it still judges the nearest grids, and says that it stopped"
+    with scenarios {
+  with_tool(() => {
+    expect titles("{process} --search-time 0s") == ["REJECTED"]
+    expect titles("{process} --search-time 0s --limit 50") == ["SET 1"]
+    expect run_command("{process} --search-time 0s").stdout.contains("The search stopped after 0s")
+    expect not run_command(process).stdout.contains("The search stopped")
+  })
+}

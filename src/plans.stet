@@ -16,6 +16,7 @@ pub data Request {
   tolerance: Tolerance,
   set_count: search.Count,
   grid_count: search.Count,  // For each ink.
+  search_time: Duration,
 }
 
 // `rejected` has each ink's nearest grid, if that set fails the test. It shows what's in the way.
@@ -24,6 +25,7 @@ pub type Plan {
   pub readonly recommended: List<Ranked>,
   pub readonly rejected: List<Screen>?,
   pub readonly has_untried_grids: Bool,
+  pub readonly is_cut_short: Bool,
 }
   claim every ranked in @recommended {
     beats.has_no_coarse_beat(ranked.approved.set, @request.test)
@@ -47,11 +49,13 @@ pub fn make(request: Request) -> Plan {
   }
 
   nearest = choices.map(options => options[0].screen)
+  outcome = search.best_sets(choices, request.test, request.set_count, request.search_time)
   Plan {
     request,
-    recommended: search.best_sets(choices, request.test, request.set_count),
+    recommended: outcome.best,
     rejected: if beats.approve(nearest, request.test) is none { nearest } else { none },
     has_untried_grids,
+    is_cut_short: outcome.is_cut_short,
   }
 }
 

@@ -5,6 +5,7 @@ fn request_for(words: [Str], limit: Millimeters) -> Request {
     tolerance: Tolerance { percent: 10.0, degrees: 5.0 },
     set_count: 3,
     grid_count: 100,
+    search_time: 1m,
   }
 }
 

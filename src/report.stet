@@ -38,6 +38,13 @@ pub fn write(plan: Plan, shown: Count) -> Text {
     )
   }
 
+  if plan.is_cut_short {
+    sections.push(
+      "The search stopped after {request.search_time}, so it may have missed sets that pass and are nearer.\n"
+        + "To finish it, raise --search-time or lower --grids.\n"
+    )
+  }
+
   sections.join("\n")
 }
 

@@ -6,6 +6,7 @@ fn report_on(words: [Str], limit: beats.Millimeters, order: sums.Order) -> Text 
     tolerance: grids.Tolerance { percent: 3.0, degrees: 2.0 },
     set_count: 1,
     grid_count: 9,
+    search_time: 1m,
   }
 
   write(plans.make(request), 2)

@@ -13,18 +13,31 @@ pub type Choices = List<Grid> where it.size > 0
 // `drift` is the total of the grids' drifts.
 pub data Ranked { approved: Approved, drift: Int }
 
-// Returns the `count` passing sets that drift least, with the best first.
-pub fn best_sets(choices: [Choices], test: Test, count: Count) -> List<Ranked> {
-  claim every ranked in result { beats.has_no_coarse_beat(ranked.approved.set, test) }
+// If the search was cut short, `best` is only the best of the sets that it reached.
+pub data Outcome { best: List<Ranked>, is_cut_short: Bool }
 
-  var search = Search { test, count, set: choices.map(grids => grids[0].screen) }
+// Finds the `count` passing sets that drift least, with the best first. Most searches take less
+// than a second, but the work can grow exponentially with the number of inks, so there's a time
+// limit.
+pub fn best_sets(choices: [Choices], test: Test, count: Count, time: Duration) -> Outcome {
+  claim every ranked in result.best { beats.has_no_coarse_beat(ranked.approved.set, test) }
+
+  deadline = Clock.monotonic() + time
+  var search = Search { test, count, deadline, set: choices.map(grids => grids[0].screen) }
   open = List.filled_by(choices.size, ink => Open { ink, grids: choices[ink] })
   search.complete(open, Sieve(test), 0)
-  search.best
+  Outcome { best: search.best, is_cut_short: search.is_cut_short }
 }
 
 // `set` is the one being tried. An ink's place in it means nothing while that ink is open.
-type Search { test: Test, count: Count, set: List<Screen>, best: List<Ranked> = [] }
+type Search {
+  test: Test,
+  count: Count,
+  deadline: MonotonicTime,
+  set: List<Screen>,
+  best: List<Ranked> = [],
+  is_cut_short: Bool = false,
+}
   claim every ranked in @best { ranked.approved.test == @test }
 
 // An ink that has no grid yet, with those that the choices so far haven't ruled out.
@@ -37,9 +50,15 @@ fn Search.complete(edit self, open: [Open], sieve: Sieve, drift: Int) {
   // Starting with the ink that has the fewest grids left finds dead ends soonest.
   next = open.find_min_by(each => each.grids.size) else return @offer(drift)
   least_of_others = open.sum(each => each.grids[0].drift) - open[next].grids[0].drift
-  for grid in open[next].grids {
+  for at, grid in open[next].grids {
     slack = @drift_to_beat() - (drift + grid.drift + least_of_others)
     if slack < 0 { return }
+
+    // The first grid is tried even if time is up, so the nearest set is always found if it passes.
+    if at > 0 and Clock.monotonic() >= @deadline {
+      @is_cut_short = true
+      return
+    }
 
     @set[open[next].ink] = grid.screen
     finer = sieve.adding(grid.screen)

@@ -34,7 +34,7 @@ fn all_passing(choices: [Choices], rule: Test) -> List<(Int, List<(Int, Int)>)> 
 }
 
 fn found(choices: [Choices], rule: Test, count: Count) -> List<(Int, List<(Int, Int)>)> {
-  best_sets(choices, rule, count).map(ranked => (ranked.drift, ranked.steps()))
+  best_sets(choices, rule, count, 1h).best.map(ranked => (ranked.drift, ranked.steps()))
 }
 
 test "trying every set finds the same best ones" (wishes: Wishes, limit: Pixels, count: Few) {
@@ -57,6 +57,21 @@ test "a near cancellation that the sieve can't see is still refused" {
   choices = steps.map(x => Choices([Grid { screen: Screen { x, y: 0 }, drift: 0 }]))
 
   // The pairs beat at 2.25e8 pixels, and all three at 1.69e12. This limit is 1e11.
-  expect best_sets(choices, Test { dpi: 254, limit: 10_000_000_000, order: 3 }, 1).size == 1
-  expect best_sets(choices, Test { dpi: 254, limit: 10_000_000_000, order: 4 }, 1).is_empty()
+  expect best_sets(choices, Test { dpi: 254, limit: 10_000_000_000, order: 3 }, 1, 1h).best.size
+    == 1
+  expect best_sets(choices, Test { dpi: 254, limit: 10_000_000_000, order: 4 }, 1, 1h).best
+    .is_empty()
+}
+
+test "a search that runs out of time says so, and keeps what it had found" {
+  choices = [0.0, 45.0].map(angle => choices_for(10.0, angle, 3))
+  rule = Test { dpi: 254, limit: 99, order: 2 }
+  whole = best_sets(choices, rule, 5, 1s)
+  expect whole.best.size == 5 and not whole.is_cut_short
+
+  // The clock is read at the start, and then before each grid but an ink's first.
+  start = Clock.monotonic()
+  for passed in [0s, 1s, 1s] { Clock.monotonic.answer_next(start + passed) }
+  part = best_sets(choices, rule, 5, 1s)
+  expect part.is_cut_short and part.best.map(ranked => ranked.steps()) == [whole.best[0].steps()]
 }

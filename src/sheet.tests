@@ -11,6 +11,7 @@ fn plan_for(words: [Str], limit: beats.Millimeters, set_count: Int) -> Plan {
     tolerance: grids.Tolerance { percent: 20.0, degrees: 12.0 },
     set_count,
     grid_count: 9,
+    search_time: 1m,
   })
 }
 
