@@ -80,6 +80,28 @@ pub fn approve(set: [Screen], test: Test) -> Approved? {
   Approved { set, test }
 }
 
+// The harm, as a printer would put it: two different screens with the steps a and b make bands
+// |a| |b| / |a - b| pixels apart, and a pair that passes never has those further apart than the limit.
+pub proof fn passing_pair_has_fine_bands(a: Screen, b: Screen, test: Test) {
+  require a != b, has_no_coarse_beat([a, b], test)
+  claim a.area() * b.area() * square(25_400)
+    <= square(test.limit.units * test.dpi) * (square(a.x - b.x) + square(a.y - b.y))
+
+  difference: List<Weight> = [Weight { along: 1, across: 0 }, Weight { along: -1, across: 0 }]
+  sum = true_frequency([a, b], difference, 2)
+  gap = square(a.x - b.x) + square(a.y - b.y)
+  prove sums.is_tested(difference, 2, test.order)
+  prove not is_too_coarse([a, b], difference, test)
+  prove true_frequency([a, b], difference, 1) == Fraction { x: a.x, y: a.y, per: a.area() }
+  prove sum.x == a.x * b.area() - b.x * a.area() and sum.y == a.y * b.area() - b.y * a.area()
+  prove sum.per == a.area() * b.area()
+  prove square(sum.x) + square(sum.y) == sum.per * gap
+  prove gap > 0
+  prove sum.per * gap > 0
+  prove not is_past_limit(sum, test)
+  scaling_keeps_order(sum.per * square(25_400), square(test.limit.units * test.dpi) * gap, sum.per)
+}
+
 // A sum that doesn't cancel exactly, and so makes bands, however fine or faint.
 pub type Beat {
   pub readonly weights: List<Weight>,
