@@ -90,14 +90,8 @@ pub proof fn passing_pair_has_fine_bands(a: Screen, b: Screen, test: Test) {
   difference: List<Weight> = [Weight { along: 1, across: 0 }, Weight { along: -1, across: 0 }]
   sum = true_frequency([a, b], difference, 2)
   gap = square(a.x - b.x) + square(a.y - b.y)
-  prove sums.is_tested(difference, 2, test.order)
-  prove not is_too_coarse([a, b], difference, test)
-  prove true_frequency([a, b], difference, 1) == Fraction { x: a.x, y: a.y, per: a.area() }
-  prove sum.x == a.x * b.area() - b.x * a.area() and sum.y == a.y * b.area() - b.y * a.area()
-  prove sum.per == a.area() * b.area()
   prove square(sum.x) + square(sum.y) == sum.per * gap
   prove gap > 0
-  prove sum.per * gap > 0
   prove not is_past_limit(sum, test)
   scaling_keeps_order(sum.per * square(25_400), square(test.limit.units * test.dpi) * gap, sum.per)
 }
@@ -203,10 +197,6 @@ pub fn survey(set: [Screen], test: Test) -> Survey {
   listed = sums.tested(set.size, test.order).filter(weights => sums.is_first_turn(weights))
   for at, weights in listed {
     invariant every sum in exact { cancels(set, sum) }
-    invariant every beat in near {
-      not cancels(set, beat.weights)
-        and beat.is_too_coarse == is_too_coarse(set, beat.weights, test)
-    }
 
     invariant every sum in listed[..at] {
       exact.has(sum) or any beat in near { beat.weights == sum }

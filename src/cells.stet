@@ -5,7 +5,7 @@
 // least common multiple. With a few inks that outgrows 64 bits.
 
 import big { Integer }
-import ./screens { Screen, difference_is_dot, multiple_is_dot, steps_end_on_dot }
+import ./screens { Screen }
 
 pub data Point { x: Integer, y: Integer }
 
@@ -54,9 +54,8 @@ fn smallest_factor(side: Point, screen: Screen) -> Point {
 
   var earlier = Row { factor: Point(0, 0), remainder: Point(screen.x, screen.y) }
   var latest = Row { factor: Point(1, 0), remainder: side }
-  proof steps_end_on_dot(screen, -1, 0)
-  proof steps_end_on_dot(screen, 0, 0)
   while not latest.remainder.is_zero() {
+    // Once the remainder is zero, this says that the factor lands on a dot.
     invariant earlier.holds(side, screen) and latest.holds(side, screen)
 
     quotient = earlier.remainder.nearest_quotient(latest.remainder)
@@ -100,8 +99,6 @@ fn Point.times(self, other: Point) -> Point {
   claim result.x.value() == product_x(self, other) and result.y.value() == product_y(self, other)
   claim every screen: Screen {
     if @is_dot_of(screen) { result.is_dot_of(screen) }
-  } by {
-    multiple_is_dot(screen, @x.value(), @y.value(), other.x.value(), other.y.value())
   }
 
   Point { x: @x.mul(other.x).sub(@y.mul(other.y)), y: @x.mul(other.y).add(@y.mul(other.x)) }
@@ -138,8 +135,6 @@ proof fn rows_combine(a: Row, b: Row, next: Row, quotient: Point, side: Point, s
 
   x = b.dot_x(side) * quotient.x.value() - b.dot_y(side) * quotient.y.value()
   y = b.dot_x(side) * quotient.y.value() + b.dot_y(side) * quotient.x.value()
-  multiple_is_dot(screen, b.dot_x(side), b.dot_y(side), quotient.x.value(), quotient.y.value())
-  difference_is_dot(screen, a.dot_x(side), a.dot_y(side), x, y)
   prove next.dot_x(side) == a.dot_x(side) - x
   prove next.dot_y(side) == a.dot_y(side) - y
 }

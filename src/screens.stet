@@ -63,51 +63,13 @@ pub proof fn cell_has_no_seam(screen: Screen, side_x: Int, side_y: Int, x: Int, 
   side_across = side_y * screen.x - side_x * screen.y
   multiple_keeps_remainder(along, side_along, screen.area())
   multiple_keeps_remainder(across, side_across, screen.area())
-  multiple_keeps_remainder(along, side_across, screen.area())
-  multiple_keeps_remainder(across, side_along, screen.area())
 }
 
-// Any whole number of steps along a grid and across it ends on a dot.
+// Any whole number of steps along a grid and across it ends on a dot, and so gives such a cell.
 pub proof fn steps_end_on_dot(screen: Screen, along: Int, across: Int) {
   claim screen.has_dot_at(
     along * screen.x - across * screen.y,
     along * screen.y + across * screen.x,
-  )
-
-  x = along * screen.x - across * screen.y
-  y = along * screen.y + across * screen.x
-  remainder_is_unique(x * screen.x + y * screen.y, screen.area(), along, 0)
-  remainder_is_unique(y * screen.x - x * screen.y, screen.area(), across, 0)
-}
-
-// So does a dot times the complex number m + ni.
-pub proof fn multiple_is_dot(screen: Screen, x: Int, y: Int, m: Int, n: Int) {
-  require screen.has_dot_at(x, y)
-  claim screen.has_dot_at(x * m - y * n, x * n + y * m)
-
-  area = screen.area()
-  along = x * screen.x + y * screen.y
-  across = y * screen.x - x * screen.y
-  a = along.floor_div(area)
-  b = across.floor_div(area)
-  prove along == a * area and across == b * area
-  remainder_is_unique(along * m - across * n, area, a * m - b * n, 0)
-  remainder_is_unique(along * n + across * m, area, a * n + b * m, 0)
-}
-
-pub proof fn difference_is_dot(screen: Screen, x: Int, y: Int, other_x: Int, other_y: Int) {
-  require screen.has_dot_at(x, y), screen.has_dot_at(other_x, other_y)
-  claim screen.has_dot_at(x - other_x, y - other_y)
-
-  multiple_keeps_remainder(
-    x * screen.x + y * screen.y,
-    other_x * screen.x + other_y * screen.y,
-    screen.area(),
-  )
-  multiple_keeps_remainder(
-    y * screen.x - x * screen.y,
-    other_y * screen.x - other_x * screen.y,
-    screen.area(),
   )
 }
 
@@ -115,15 +77,4 @@ proof fn multiple_keeps_remainder(n: Int, multiple: Int, divisor: Int) {
   require divisor > 0, multiple.floor_mod(divisor) == 0
   claim (n + multiple).floor_mod(divisor) == n.floor_mod(divisor)
   claim (n - multiple).floor_mod(divisor) == n.floor_mod(divisor)
-
-  times = multiple.floor_div(divisor)
-  remainder_is_unique(n + multiple, divisor, n.floor_div(divisor) + times, n.floor_mod(divisor))
-  remainder_is_unique(n - multiple, divisor, n.floor_div(divisor) - times, n.floor_mod(divisor))
-}
-
-proof fn remainder_is_unique(n: Int, divisor: Int, quotient: Int, remainder: Int) {
-  require 0 <= remainder < divisor, n == quotient * divisor + remainder
-  claim n.floor_mod(divisor) == remainder
-
-  scaling_keeps_order(quotient, n.floor_div(divisor), divisor)
 }

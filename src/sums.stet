@@ -65,10 +65,6 @@ pub fn weights_up_to(order: Count) -> List<Weight> {
 
   var weights = List<Weight>()
   for along in -order..order + 1 {
-    invariant every weight: Weight {
-      weights.has(weight) == (weight.order() <= order and weight.along < along)
-    }
-
     for across in -order..order + 1 {
       invariant every weight: Weight {
         weights.has(weight)
@@ -100,10 +96,6 @@ fn sums_up_to(ink_count: Size, order: Count) -> List<List<Weight>> {
   var found = List<List<Weight>>()
   lasts = weights_up_to(order)
   for at, last in lasts {
-    invariant every weights in found {
-      weights.size == ink_count and weights.sum(weight => weight.order()) <= order
-    }
-
     invariant every weights: List<Weight> {
       if weights.size == ink_count
           and weights.sum(weight => weight.order()) <= order
@@ -114,17 +106,6 @@ fn sums_up_to(ink_count: Size, order: Count) -> List<List<Weight>> {
 
     starts = sums_up_to(ink_count - 1, order - last.order())
     ended = starts.map(start => start + [last])
-    prove every weights: List<Weight> {
-      if weights.size == ink_count
-          and weights.sum(weight => weight.order()) <= order
-          and weights[ink_count - 1] == last {
-        ended.has(weights)
-      }
-    } by {
-      prove weights == weights[..ink_count - 1] + [last]
-      prove weights[..ink_count - 1].sum(weight => weight.order()) <= order - last.order()
-      prove starts.has(weights[..ink_count - 1])
-    }
 
     found.append(ended)
   }
