@@ -1,3 +1,65 @@
 # halftone
 
-Chooses whole-number dot grids for several inks, and works out exactly where their overlap repeats or forms bands.
+When the dot grids of several inks overlap in a screen print, they can make bands (moiré). Give this command your printer's resolution, and the dot spacing and angle that you want for each ink. It finds nearby grids whose steps are whole numbers of printer pixels, tests them for bands, ranks the sets that pass and draws a proof image.
+
+## Running it
+Build it with `stet build -o tmp/halftone`. Then:
+
+    tmp/halftone --dpi 600 cyan:45lpi:15 magenta:45lpi:75 yellow:45lpi:0 black:45lpi:45
+    tmp/halftone --dpi 300 --limit 3.5 --proof duo.png teal:0.8mm:20 ochre:0.8mm:27:#cc7722
+
+An ink is `NAME:SPACING:ANGLE`, with an optional `:COLOR` for the proof. The spacing is in `lpi` or `mm`, and the angle is in degrees, counterclockwise from level.
+
+| Option | What it sets | Default |
+|-|-|-|
+| `--dpi N` | the printer's resolution | required |
+| `--limit MM` | how far apart bands may be | 5 times the widest spacing that you asked for |
+| `--order N` | how many frequencies a tested sum may have, from 2 to 8. Longer sums make fainter bands | 3 |
+| `--spacing-tolerance PERCENT` | how much a spacing may change | 10 |
+| `--angle-tolerance DEGREES` | how much an angle may change | 5 |
+| `--sets N` | how many sets to recommend | 3 |
+| `--beats N` | how many beats, and exact cancellations, to list for a set | 3 |
+| `--grids N` | how many of each ink's nearest grids to try | 2000 |
+| `--search-time 2m` | when to settle for the best sets so far | 30s |
+| `--proof FILE` | where to save the image, replacing what's there | halftone-proof.png |
+
+It exits with 0 if it recommends a set, 1 if it found none, 2 for a bad request, and 3 if it couldn't write its output.
+
+## Reading the report
+The first example's best set is:
+
+    SET 1: recommended, 6.0% from what you asked for
+      ink      step       tile    lpi   spacing          angle
+      cyan     (12, 4)   40 px  47.43  0.535 mm  -5.1%  18.43°  +3.4°
+      magenta  (4, 12)   40 px  47.43  0.535 mm  -5.1%  71.57°  -3.4°
+      yellow   (13, 0)   13 px  46.15  0.550 mm  -2.5%   0.00°   0.0°
+      black    (10, 10)  20 px  42.43  0.599 mm  +6.1%  45.00°   0.0°
+      Common cell: a square on the step (260, 260), 15.566 mm wide
+      Common tile: an upright square of 520 px, 22.013 mm wide
+      Nearly cancel: the slowest 3 of 183 beats, 0 over the limit
+        1.834 mm apart  at 90°  yellow(1,0) + black(-1,1)
+        1.688 mm apart   at 4°  magenta(1,0) + yellow(-1,0) + black(0,-1)
+        1.688 mm apart   at 4°  cyan(1,0) + yellow(-1,0)
+      Cancel exactly: no bands in register, but a slip shifts the color and a twist makes bands
+        cyan(1,0) + magenta(-1,0) + black(0,1)
+
+- The **step** leads from one dot to the next: for cyan, 12 pixels right and 4 up. The **tile** is the smallest upright square that repeats that screen. Pixels are exact, and the other measures are rounded.
+- The **common cell** is the smallest square, often tilted, in which the whole overlap repeats. The **common tile** is the smallest upright one. A large cell does no harm by itself.
+- Frequencies that **nearly cancel** make bands. Each line says how far apart they are, which way they run and which inks make them. A second set of the same bands crosses them at a right angle.
+- Frequencies that **cancel exactly** make none, as long as you register those inks carefully.
+
+If the grids that are nearest to your request fail the test, they're shown last, as REJECTED, with the beats that are to blame.
+
+The proof image has a patch for each of the first five sets and the rejected one, with each ink alone below it. It has one pixel for each of the printer's, so view or print it at 100%: scaling adds bands of its own. A patch is usually about 36 dots wide, and bands that are further apart than that only show in the report.
+
+## What's proved, and what's tested
+Proved, for every input on which the code gives an answer:
+- Every screen repeats with no seam at its own step, its tile, the common cell and the common tile. That a cell isn't empty, and that a tile is upright, is checked on every call.
+- A set passes the test exactly when no sum of two inks or more, up to `--order`, makes bands further apart than `--limit`. No such sum is skipped, nothing is rounded, and only sets that pass get on the list of recommendations.
+- A sum is classed as cancelling exactly only if it's zero, and as nearly cancelling only if it isn't.
+
+Only tested:
+- That cells and tiles are the smallest, that grids are within your tolerances, and that the search finds the best sets. Each is compared with trying everything, on small cases.
+- Reading inks, listing each beat once, the printed text and its rounded measures, and the image. test/audit.py recomputes the built program's reports in Python, and measures the bands in a proof image.
+
+It doesn't look for bands from longer sums than `--order`, or between the dots and the threads of your mesh.
