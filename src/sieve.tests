@@ -8,11 +8,12 @@ fn limit_of(micrometers: Int, order: Order) -> Test {
   Test { dpi: 254, limit: beats.Millimeters.units(micrometers), order }
 }
 
+// As in the search, a screen goes through each sieve that's made before it's chosen.
 fn is_ruled_out(set: [Screen], rule: Test) -> Bool {
   var sieve = Sieve(rule)
-  for screen in set {
-    if sieve.rules_out(screen) { return true }
+  for at, screen in set {
     sieve = sieve.adding(screen)
+    if set[at + 1..].any(later => sieve.rules_out(later)) { return true }
   }
 
   false
@@ -24,6 +25,11 @@ test "a beat at the limit, and a sum near zero, are left to the exact test" {
 
   exact = [Screen { x: 12, y: 4 }, Screen { x: 4, y: 12 }, Screen { x: 10, y: 10 }]
   expect not is_ruled_out(exact, limit_of(5000, 3))
+}
+
+test "the first and last screens may be the only ones that beat" {
+  set = [Screen { x: 0, y: 3 }, Screen { x: 1, y: 0 }, Screen { x: 0, y: 2 }]
+  expect is_ruled_out(set, limit_of(201, 2))
 }
 
 // The extra micrometer keeps the limit clear of periods that are a whole number of pixels.
