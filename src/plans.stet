@@ -31,6 +31,12 @@ pub type Plan {
     beats.has_no_coarse_beat(ranked.approved.set, @request.test)
   }
   claim if @rejected is some(set) { not beats.has_no_coarse_beat(set, @request.test) }
+  // Any one ink's grids being left out is enough for the user to be told.
+  claim @has_untried_grids == @request.inks.any(ink => @request.leaves_out_grids(ink))
+
+spec fn Request.leaves_out_grids(self, ink: Ink) -> Bool {
+  grids.nearby(ink, @tolerance, @grid_count).has_more
+}
 
 pub type Refusal = repeated_name(Text) | too_many_sums | no_grid(name: Text)
 
@@ -40,7 +46,9 @@ pub fn make(request: Request) -> Plan {
   if sums.are_too_many(request.inks.size, request.test.order) { fail Refusal.too_many_sums }
 
   var names = Set<Text>(), choices = List<Choices>(), has_untried_grids = false
-  for ink in request.inks {
+  for at, ink in request.inks {
+    invariant has_untried_grids == request.inks[..at].any(done => request.leaves_out_grids(done))
+
     if not names.add(ink.name) { fail Refusal.repeated_name(ink.name) }
 
     nearby = grids.nearby(ink, request.tolerance, request.grid_count)

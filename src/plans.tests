@@ -30,6 +30,14 @@ test "a plan knows whether any grid was left out" {
   expect make(Request { ..request_for(process, 3), grid_count: 2 }).has_untried_grids
 }
 
+test "one ink with more grids than were tried is enough, wherever it comes" {
+  // At 60 lpi an ink has three grids, and at 45 lpi and 15° it has six.
+  var words: List<Str> = ["a:60lpi:0", "b:60lpi:90"]
+  words.insert(each(0..=2), "c:45lpi:15")
+  grid_count = each(3, 5, 6)
+  expect make(Request { ..request_for(words, 3), grid_count }).has_untried_grids == (grid_count < 6)
+}
+
 test "a refusal names the ink" {
   expect make(request_for(["a:45lpi:0", "a:45lpi:30"], 3)) fails :repeated_name("a")
   expect make(request_for(["a:45lpi:0", "b:300lpi:15"], 3)) fails :no_grid("b")
