@@ -37,6 +37,8 @@ pub fn Tolerance.allows(self, ink: Ink, screen: Screen) -> Bool {
 // Returns the nearest `count` grids of those within the tolerance.
 pub fn nearby(ink: Ink, tolerance: Tolerance, count: Int) -> Nearby {
   require count >= 0
+  claim every grid in result.grids { tolerance.allows(ink, grid.screen) }
+  claim if result.has_more { result.grids.size == count } else { result.grids.size <= count }
 
   furthest = ink.spacing * (tolerance.percent / 100.0 + tolerance.degrees.to_radians()) + 1.0
 
@@ -56,6 +58,8 @@ pub fn nearby(ink: Ink, tolerance: Tolerance, count: Int) -> Nearby {
 }
 
 fn grids_within(radius: F64, ink: Ink, tolerance: Tolerance) -> List<Grid> {
+  claim every grid in result { tolerance.allows(ink, grid.screen) }
+
   (ideal_x, ideal_y) = ideal_step(ink)
   var grids = List<Grid>()
   for x in nearest_reach(ideal_x - radius)..=nearest_reach(ideal_x + radius) {

@@ -31,8 +31,15 @@ pub type Plan {
     beats.has_no_coarse_beat(ranked.approved.set, @request.test)
   }
   claim if @rejected is some(set) { not beats.has_no_coarse_beat(set, @request.test) }
+  claim every ranked in @recommended { @request.is_met_by(ranked.approved.set) }
+  claim if @rejected is some(set) { @request.is_met_by(set) }
   // Any one ink's grids being left out is enough for the user to be told.
   claim @has_untried_grids == @request.inks.any(ink => @request.leaves_out_grids(ink))
+
+// Whether `set` has one screen for each ink, in the inks' order, and within that ink's tolerances.
+spec fn Request.is_met_by(self, set: [Screen]) -> Bool {
+  set.size == @inks.size and every at, screen in set { @tolerance.allows(@inks[at], screen) }
+}
 
 spec fn Request.leaves_out_grids(self, ink: Ink) -> Bool {
   grids.nearby(ink, @tolerance, @grid_count).has_more
@@ -41,13 +48,17 @@ spec fn Request.leaves_out_grids(self, ink: Ink) -> Bool {
 pub type Refusal = repeated_name(Text) | too_many_sums | no_grid(name: Text)
 
 pub fn make(request: Request) -> Plan {
-  claim if succeeds { result.request.test == request.test }
+  claim if succeeds { identical(result.request, request) }
 
   if sums.are_too_many(request.inks.size, request.test.order) { fail Refusal.too_many_sums }
 
   var names = Set<Text>(), choices = List<Choices>(), has_untried_grids = false
   for at, ink in request.inks {
     invariant has_untried_grids == request.inks[..at].any(done => request.leaves_out_grids(done))
+    invariant choices.size == at
+    invariant every done, options in choices {
+      every grid in options { request.tolerance.allows(request.inks[done], grid.screen) }
+    }
 
     if not names.add(ink.name) { fail Refusal.repeated_name(ink.name) }
 

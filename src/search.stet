@@ -16,14 +16,31 @@ pub data Ranked { approved: Approved, drift: Int }
 // If the search was cut short, `best` is only the best of the sets that it reached.
 pub data Outcome { best: List<Ranked>, is_cut_short: Bool }
 
+// Whether `set` has one screen for each ink, and each is from that ink's own choices.
+pub spec fn is_chosen_from(set: [Screen], choices: [Choices]) -> Bool {
+  set.size == choices.size and every ink, screen in set { is_offered(choices[ink], screen) }
+}
+
+spec fn is_offered(grids: [Grid], screen: Screen) -> Bool {
+  any grid in grids { grid.screen == screen }
+}
+
 // Finds the `count` passing sets that drift least, with the best first. Most searches take less
 // than a second, but the work can grow exponentially with the number of inks, so there's a time
 // limit.
 pub fn best_sets(choices: [Choices], test: Test, count: Count, time: Duration) -> Outcome {
   claim every ranked in result.best { beats.has_no_coarse_beat(ranked.approved.set, test) }
+  claim every ranked in result.best { is_chosen_from(ranked.approved.set, choices) }
 
   deadline = Clock.monotonic() + time
-  var search = Search { test, count, deadline, set: choices.map(grids => grids[0].screen) }
+  var search = Search {
+    test,
+    count,
+    deadline,
+    choices: proof_only(choices),
+    set: choices.map(grids => grids[0].screen),
+  }
+
   open = List.filled_by(choices.size, ink => Open { ink, grids: choices[ink] })
   search.complete(open, Sieve(test), 0)
   Outcome { best: search.best, is_cut_short: search.is_cut_short }
@@ -34,18 +51,26 @@ type Search {
   test: Test,
   count: Count,
   deadline: MonotonicTime,
+  choices: ProofOnly<List<Choices>>,
   set: List<Screen>,
   best: List<Ranked> = [],
   is_cut_short: Bool = false,
 }
   claim every ranked in @best { ranked.approved.test == @test }
+  claim is_chosen_from(@set, @choices)
+  claim every ranked in @best { is_chosen_from(ranked.approved.set, @choices) }
 
 // An ink that has no grid yet, with those that the choices so far haven't ruled out.
 data Open { ink: Size, grids: Choices }
 
+spec fn Open.is_within(self, choices: [Choices]) -> Bool {
+  @ink < choices.size and every grid in @grids { choices[@ink].has(grid) }
+}
+
 // Tries each way to give the open inks a grid. The other inks have drifted by `drift`.
 fn Search.complete(edit self, open: [Open], sieve: Sieve, drift: Int) {
-  claim @test == old @test
+  proved require every each in open { each.is_within(@choices) }
+  claim @test == old @test and @choices == old @choices
 
   // Starting with the ink that has the fewest grids left finds dead ends soonest.
   next = open.find_min_by(each => each.grids.size) else return @offer(drift)
@@ -71,6 +96,14 @@ fn Search.complete(edit self, open: [Open], sieve: Sieve, drift: Int) {
 // Returns the open inks apart from `chosen`, without the grids that the sieve rules out or that
 // would add more than `slack` to the drift. Returns none if that leaves an ink with no grid.
 fn narrowed(open: [Open], chosen: Size, sieve: Sieve, slack: Int) -> List<Open>? {
+  claim if result is some(left) {
+    every each in left {
+      any was in open {
+        was.ink == each.ink and every grid in each.grids { was.grids.has(grid) }
+      }
+    }
+  }
+
   var rest = List<Open>()
   for at, each in open {
     if at == chosen { continue }
