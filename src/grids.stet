@@ -30,6 +30,11 @@ pub fn turn(ink: Ink, screen: Screen) -> F64 {
 }
 
 pub fn Tolerance.allows(self, ink: Ink, screen: Screen) -> Bool {
+  // The harm, in pixels: the dots never end up further from the ink's spacing than was allowed.
+  claim if result {
+    (screen.spacing() - ink.spacing).abs() <= ink.spacing * @percent / 100.0 + 1e-6
+  }
+
   stretch(ink, screen).abs() <= @percent + rounding_allowance
     and turn(ink, screen).abs() <= @degrees + rounding_allowance
 }

@@ -25,6 +25,37 @@ test "a grid that's exactly at the tolerance is kept" {
   expect steps(10.0, 90.0, Tolerance { percent: 0.0, degrees: 0.0 }) == [(0, 10)]
 }
 
+test "a grid that's a ten-millionth past the tolerance isn't" {
+  expect steps(10.0, 0.0, Tolerance { percent: 9.999_999_9, degrees: 5.0 }) == [(10, 0)]
+
+  exactly_five = Tolerance { percent: 0.0, degrees: 5.0 }
+  side = each(-1.0, 1.0)
+  expect steps(10.0, side * 5.0, exactly_five) == [(10, 0)]
+  expect steps(10.0, side * 5.000_000_1, exactly_five) == []
+}
+
+test "a drift is the distance to the step that was asked for, in millionths of that step" {
+  found = nearby(Ink { name: "a", spacing: 30.0, angle: 90.0 }, usual, 99).grids
+  for (x, y, drift) in [(0, 30, 0), (0, 27, 100_000), (0, 32, 66_667), (-1, 31, 47_140)] {
+    expect found.has(Grid { screen: Screen { x, y }, drift })
+  }
+}
+
+test "a wide spacing loses none of its furthest grids" {
+  angle = each(0.0, 90.0, 180.0, -90.0)
+  found = steps(10_000.0, angle, Tolerance { percent: 2.0, degrees: 0.0 }, 999)
+  expect found.map(((x, y)) => (x + y).abs()).sorted() == List.filled_by(401, at => 9800 + at)
+
+  // These are all the steps that are exactly 250 long. The last two are 36.87° from level.
+  expect steps(250.0, 0.0, Tolerance { percent: 0.0, degrees: 37.0 })
+    == [(250, 0), (240, -70), (240, 70), (234, -88), (234, 88), (200, -150), (200, 150)]
+}
+
+test "the widest tolerance keeps the widest spacing within a screen's reach" {
+  expect inks.Spacing.of(F64(screens.max_step) / 1.5 + 0.001) is none
+  expect SpacingTolerance.of(50.0) is none
+}
+
 test "the finest spacing may have no grid, and the widest has plenty" {
   expect steps(2.0, 15.0, usual) == []
   expect steps(10_000.0, 0.0, Tolerance { percent: 49.9, degrees: 44.9 }, 1) == [(10_000, 0)]

@@ -77,9 +77,19 @@ fn request_of(options: Options) -> Request {
   }
 
   claim if succeeds and options.limit is some(limit) { result.test.limit == limit }
+  claim if succeeds {
+    result.tolerance.percent == options.spacing_tolerance
+      and result.tolerance.degrees == options.angle_tolerance
+      and result.set_count == options.sets
+      and result.grid_count == options.grids
+  }
+
+  claim if succeeds { are_read_from(result.inks, options.inks, options.dpi) }
 
   var wanted = List<inks.Ink>()
-  for word in options.inks {
+  for at, word in options.inks {
+    invariant are_read_from(wanted, options.inks[..at], options.dpi)
+
     ink = inks.parse(word, options.dpi) catch problem {
       fail Failure { trouble: :bad_request, message: "{word}: {problem.message}" }
     }
@@ -101,6 +111,12 @@ fn request_of(options: Options) -> Request {
     set_count: options.sets,
     grid_count: options.grids,
     search_time: options.search_time,
+  }
+}
+
+spec fn are_read_from(wanted: [inks.Ink], words: [Text], dpi: beats.Dpi) -> Bool {
+  wanted.size == words.size and every at, word in words {
+    inks.parse(word, dpi) returns ink and identical(ink, wanted[at])
   }
 }
 
