@@ -1,4 +1,5 @@
 import ./inks { Ink }
+import ./sums
 
 type Tenths = Int where 60 <= it <= 140
 type Angle = Int where 0 <= it < 90
@@ -15,14 +16,18 @@ fn choices_for(spacing: F64, angle: F64, count: Size) -> Choices {
   ).grids
 }
 
-// Puts every set to the exact test, and sorts those that pass.
-fn all_passing(choices: [Choices], rule: Test) -> List<(Int, List<(Int, Int)>)> {
+fn all_sets(choices: [Choices]) -> List<List<Grid>> {
   var sets: List<List<Grid>> = [[]]
   for options in choices {
     sets = sets.flat_map(set => options.map(grid => set + [grid]))
   }
 
   sets
+}
+
+// Puts every set to the exact test, and sorts those that pass.
+fn all_passing(choices: [Choices], rule: Test) -> List<(Int, List<(Int, Int)>)> {
+  all_sets(choices)
     .filter(set => beats.approve(set.map(grid => grid.screen), rule) is not none)
     .map(
       set => (
@@ -38,8 +43,9 @@ fn found(choices: [Choices], rule: Test, count: Count) -> List<(Int, List<(Int, 
 }
 
 test "trying every set finds the same best ones" (wishes: Wishes, limit: Pixels, count: Few) {
+  set_time_limit(120s)
   choices = wishes.map(wish => choices_for(F64(wish.tenths) / 10.0, F64(wish.angle), 4))
-  rule = Test { dpi: 254, limit: beats.Millimeters.units(100 * limit), order: 3 }
+  rule = Test { dpi: 254, limit: beats.Millimeters.units(100 * limit), order: each(2..=5) }
   expect found(choices, rule, count) == all_passing(choices, rule).first_items(count)
 }
 
@@ -50,6 +56,34 @@ test "so it does for the four process angles, where most sets fail" {
   expect 3 < passing.size < 300
   expect found(choices, rule, 3) == passing[..3]
   expect found(choices, rule, 9999) == passing
+}
+
+// Returns the tightest limit that half of the sets pass, so that there are close calls both ways.
+fn middling_limit(choices: [Choices], order: sums.Order) -> Test {
+  any_limit = Test { dpi: 254, limit: 1, order }
+  periods = all_sets(choices)
+    .map(set => beats.survey(set.map(grid => grid.screen), any_limit).near[0].period())
+    .sorted_by(period => period)
+  micrometers = (100.0 * periods[periods.size / 2]).to_int() else panic("a period is finite")
+  Test { ..any_limit, limit: beats.Millimeters.units(micrometers + 1) }
+}
+
+fn check_against_every_set(choices: [Choices], order: sums.Order) {
+  rule = middling_limit(choices, order)
+  passing = all_passing(choices, rule)
+  expect 2 < passing.size < all_sets(choices).size
+  expect found(choices, rule, 2) == passing[..2]
+  expect found(choices, rule, 9999) == passing
+}
+
+test "so it does for two inks at every order" {
+  choices = [choices_for(13.3, 15.0, 4), choices_for(11.0, 50.0, 3)]
+  check_against_every_set(choices, each(2..=sums.max_order))
+}
+
+test "so it does for three inks at every order" {
+  choices = [choices_for(13.3, 15.0, 3), choices_for(13.3, 75.0, 2), choices_for(12.0, 40.0, 2)]
+  check_against_every_set(choices, each(2..=sums.max_order))
 }
 
 test "a near cancellation that the sieve can't see is still refused" {

@@ -38,3 +38,36 @@ test "away from the limit, it agrees with the exact test" (steps: Steps, limit: 
   rule = limit_of(100 * limit + 1, each(2..=4))
   expect is_ruled_out(set, rule) == (beats.approve(set, rule) is none)
 }
+
+// The tightest limit that a set passes is where a sieve that's too eager, or too lax, shows first.
+fn check_at_slowest_beat(set: [Screen], order: Order) {
+  slowest = beats.survey(set, limit_of(1, order)).near[0].period()
+  micrometers = (100.0 * slowest).to_int() else panic("a period is finite")
+  expect not is_ruled_out(set, limit_of(micrometers + 1, order))
+  expect is_ruled_out(set, limit_of(micrometers - 1, order))
+}
+
+test "at every order, it keeps a pair that just passes and drops one that just fails" (
+  a: ShortStep,
+  b: ShortStep,
+) {
+  set = [Screen { x: a.x, y: a.y }, Screen { x: b.x, y: b.y }]
+  check_at_slowest_beat(set, each(2..=sums.max_order))
+}
+
+test "so it does when the slowest beat takes the whole order" {
+  order = each(3..=sums.max_order)
+
+  // Here b's frequency is nearly `order - 1` times a's.
+  a = Screen { x: 20 * (order - 1) + 1, y: 1 }
+  b = Screen { x: 20, y: 0 }
+  slowest = beats.survey([a, b], limit_of(1, order)).near[0]
+  expect sums.order_of(slowest.weights) == order
+  check_at_slowest_beat([a, b], order)
+  check_at_slowest_beat([b, a], order)
+}
+
+test "so it does for three inks" {
+  set = [Screen { x: 13, y: 4 }, Screen { x: 3, y: 14 }, Screen { x: 9, y: 10 }]
+  check_at_slowest_beat(set, each(2..=sums.max_order))
+}
