@@ -4,6 +4,7 @@ import system
 import ./beats { Millimeters }
 import ./grids
 import ./inks
+import ./pictures
 import ./plans { Plan, Request }
 import ./report
 import ./search
@@ -52,6 +53,9 @@ fn main() -> u8 {
 }
 
 fn run(options: Options) -> u8 {
+  // At any other resolution, the proof would print at the wrong size.
+  claim before pictures.Picture.png(_, dpi) { dpi == options.dpi }
+
   request = request_of(options)
   plan = plans.make(request) catch refusal { fail failure_of(refusal) }
   print(report.write(plan, options.beats))

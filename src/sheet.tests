@@ -43,6 +43,102 @@ test "there's a panel for each of the first five sets, and for a rejected one" {
   }
 }
 
+// Each of these inks blocks one of red, green and blue, and lets the other two through.
+const one_channel_each: [Str; 3] = [
+  "a:0.5mm:0:#00ffff", "b:0.51mm:11:#ff00ff", "c:0.5mm:45:#ffff00",
+]
+
+fn channel_of(is_inked: Bool) -> u8 {
+  if is_inked { 0 } else { 255 }
+}
+
+test "each panel has its own set in its square, and each ink alone in its own swatch" {
+  plan = plan_for(one_channel_each, 2, 5)
+  rejected = plan.rejected else panic("the nearest grids of a and b make bands")
+  sets = plan.recommended.map(ranked => ranked.approved.set) + [rejected]
+  expect Set.of(sets).size == 6
+
+  // The squares are 200 pixels wide. Each has a strip below it, which is 24 high.
+  picture = draw(plan)
+  corners = [(8, 22), (216, 22), (8, 272), (216, 272), (8, 522), (216, 522)]
+  for at, set in sets {
+    (left, top) = corners[at]
+    for row in 0..200 {
+      for column in 0..200 {
+        expect picture.color_at(left + column, top + row) == colors.rgb(
+          channel_of(set[0].is_inked(column, -row)),
+          channel_of(set[1].is_inked(column, -row)),
+          channel_of(set[2].is_inked(column, -row)),
+        )
+      }
+    }
+
+    for ink, (start, end) in [(0, 66), (66, 133), (133, 200)] {
+      color = plan.request.inks[ink].color else panic("each ink was given a color")
+      for row in 0..24 {
+        for column in 0..end - start {
+          expect picture.color_at(left + start + column, top + 204 + row)
+            == if set[ink].is_inked(column, -row) { color } else { white }
+        }
+      }
+    }
+  }
+}
+
+// Returns the lettering whose top left is at (left, top), in a picture whose unit is two pixels.
+fn lettering(picture: Picture, left: Int, top: Int) -> Text {
+  List
+    .filled_by(5, row => {
+      List
+        .filled_by(31, column => {
+          if picture.color_at(left + 2 * column, top + 2 * row) == white { "." } else { "#" }
+        })
+        .join("")
+    })
+    .join("\n")
+}
+
+test "each panel's own label is drawn above it" {
+  picture = draw(plan_for(one_channel_each, 2, 2))
+  expect lettering(picture, 8, 8) == """
+    .##.###.###......#.............
+    #...#....#......##.............
+    .#..##...#.......#.............
+    ..#.#....#.......#.............
+    ##..###..#......###............
+    """
+  expect lettering(picture, 216, 8) == """
+    .##.###.###.....###............
+    #...#....#........#............
+    .#..##...#......###............
+    ..#.#....#......#..............
+    ##..###..#......###............
+    """
+  expect lettering(picture, 8, 258) == """
+    ##..###...#.###..##.###.###.##.
+    #.#.#.....#.#...#....#..#...#.#
+    ##..##....#.##..#....#..##..#.#
+    #.#.#...#.#.#...#....#..#...#.#
+    #.#.###..#..###..##..#..###.##.
+    """
+}
+
+test "a patch is 36 of the widest dots across, but from 200 to 2,000 pixels" {
+  (spacing, patch) = each(("0.3mm", 200), ("2.5mm", 900), ("9mm", 2000))
+  picture = draw(plan_for(["a:0.3mm:0", "b:{spacing}:45"], 999, 1))
+  expect picture.width == patch * 108 / 100
+}
+
+test "process inks have their own colors, and spare ones are used again after six" {
+  words = [
+    "cyan:1mm:0", "MAGENTA:1mm:0", "yellow:1mm:0", "d:1mm:0", "e:1mm:0", "f:1mm:0", "g:1mm:0",
+  ]
+  expect colors_of(words.map(word => inks.parse(word, 254)))
+    == [colors.rgb(0, 174, 239), colors.rgb(236, 0, 140), colors.rgb(255, 230, 0)]
+      + spare_colors[3..]
+      + [spare_colors[0]]
+}
+
 test "an ink's color is the given one, or its name's, or a spare one that shows on white" {
   words = ["teal:1mm:0:red", "Teal:1mm:0", "shadow:1mm:0", "white:1mm:0"]
   expect colors_of(words.map(word => inks.parse(word, 254)))
