@@ -6,6 +6,7 @@
 
 import big { Integer }
 import ./screens { Screen }
+import ./shifts { Shift }
 
 pub data Point { x: Integer, y: Integer }
 
@@ -17,19 +18,59 @@ pub spec fn Cell.tiles(self, screen: Screen) -> Bool { @side.is_dot_of(screen) }
 
 spec fn Point.is_dot_of(self, screen: Screen) -> Bool { screen.has_dot_at(@x.value(), @y.value()) }
 
+// Whether this shift takes each screen of `set` from one of its dots to another.
+spec fn is_shared_dot(set: [Screen], shift: Shift) -> Bool {
+  every screen in set { screen.has_dot_at(shift.x, shift.y) }
+}
+
 // Returns the smallest cell that tiles every screen of `set`. Its side points right, or up and
 // right.
 pub fn common_cell(set: [Screen]) -> Cell {
   claim every screen in set { result.tiles(screen) }
 
+  // The screens share no dot but the corners of this cell's copies, so no cell is smaller.
+  claim every shift: Shift {
+    if is_shared_dot(set, shift) { result.side.value().divides(shift) }
+  }
+
   var side = Point(1, 0)
   for at, screen in set {
     invariant every earlier in set[..at] { side.is_dot_of(earlier) }
+    invariant not side.value().is_zero()
+    invariant every shift: Shift {
+      if is_shared_dot(set[..at], shift) { side.value().divides(shift) }
+    }
 
-    side = side.times(smallest_factor(side, screen))
+    factor = smallest_factor(side, screen)
+    proof shifts.norms_multiply(side.value(), factor.value())
+    prove every shift: Shift {
+      if is_shared_dot(set[..at + 1], shift) { side.value().times(factor.value()).divides(shift) }
+    } by {
+      prove is_shared_dot(set[..at], shift)
+      shifts.quotient_restores(side.value(), shift)
+      prove factor.value().divides(shift.over(side.value()))
+      shifts.product_divides(side.value(), factor.value(), shift)
+    }
+
+    side = side.times(factor)
   }
 
-  Cell { side: side.times(side.turn_to_first_quadrant()) }
+  turn = side.turn_to_first_quadrant()
+  prove every shift: Shift {
+    if side.value().divides(shift) { side.value().times(turn.value()).divides(shift) }
+  } by {
+    shifts.product_divides(side.value(), turn.value(), shift)
+  }
+
+  Cell { side: side.times(turn) }
+}
+
+// The harm: no shorter step than the common cell's side leads to a dot of every screen.
+pub proof fn no_cell_is_smaller(set: [Screen], side: Shift) {
+  require is_shared_dot(set, side), not side.is_zero()
+  claim common_cell(set).side.value().norm() <= side.norm()
+
+  shifts.multiple_is_no_shorter(common_cell(set).side.value(), side)
 }
 
 // Returns the width of the smallest upright square that repeats wherever this cell does.
@@ -51,12 +92,19 @@ pub fn Cell.width(self) -> F64 { (@side.norm().to_float() else F64.infinity()).s
 // algorithm.
 fn smallest_factor(side: Point, screen: Screen) -> Point {
   claim screen.has_dot_at(product_x(side, result), product_y(side, result))
+  claim not result.value().is_zero()
+  claim every factor: Shift {
+    if step_of(screen).divides(side.value().times(factor)) { result.value().divides(factor) }
+  }
 
   var earlier = Row { factor: Point(0, 0), remainder: Point(screen.x, screen.y) }
   var latest = Row { factor: Point(1, 0), remainder: side }
   while not latest.remainder.is_zero() {
     // Once the remainder is zero, this says that the factor lands on a dot.
     invariant earlier.holds(side, screen) and latest.holds(side, screen)
+
+    // And this, that no smaller factor does.
+    invariant span_step(earlier, latest, screen)
 
     quotient = earlier.remainder.nearest_quotient(latest.remainder)
     next = Row {
@@ -65,7 +113,14 @@ fn smallest_factor(side: Point, screen: Screen) -> Point {
     }
 
     proof rows_combine(earlier, latest, next, quotient, side, screen)
+    proof next_row_spans(earlier, latest, next, quotient.value(), screen)
     earlier = replace(edit latest, next)
+  }
+
+  prove every factor: Shift {
+    if step_of(screen).divides(side.value().times(factor)) { latest.factor.value().divides(factor) }
+  } by {
+    last_factor_divides(earlier, latest, side, screen, factor)
   }
 
   latest.factor
@@ -80,6 +135,18 @@ spec fn Row.dot_y(self, side: Point) -> Int { product_y(side, @factor) - @remain
 spec fn Row.holds(self, side: Point, screen: Screen) -> Bool {
   screen.has_dot_at(@dot_x(side), @dot_y(side))
 }
+
+// Whether the determinant of two rows is the screen's step, or its opposite.
+spec fn span_step(a: Row, b: Row, screen: Screen) -> Bool {
+  determinant(a, b) == step_of(screen) or determinant(b, a) == step_of(screen)
+}
+
+spec fn determinant(a: Row, b: Row) -> Shift {
+  b.factor.value().times(a.remainder.value()).minus(a.factor.value().times(b.remainder.value()))
+}
+
+spec fn step_of(screen: Screen) -> Shift { Shift { x: screen.x, y: screen.y } }
+spec fn Point.value(self) -> Shift { Shift { x: @x.value(), y: @y.value() } }
 
 fn Point.new(x: Int, y: Int) -> Point { Point { x: Integer.from_int(x), y: Integer.from_int(y) } }
 fn Point.is_zero(self) -> Bool { @x.is_zero() and @y.is_zero() }
@@ -117,6 +184,8 @@ fn Point.nearest_quotient(self, divisor: Point) -> Point {
 }
 
 fn Point.turn_to_first_quadrant(self) -> Point {
+  claim result.value().norm() == 1
+
   match (@x.sign(), @y.sign()) {
     (1, 0) | (1, 1) => Point(1, 0)
     (0, 1) | (-1, 1) => Point(0, -1)
@@ -137,4 +206,28 @@ proof fn rows_combine(a: Row, b: Row, next: Row, quotient: Point, side: Point, s
   y = b.dot_x(side) * quotient.y.value() + b.dot_y(side) * quotient.x.value()
   prove next.dot_x(side) == a.dot_x(side) - x
   prove next.dot_y(side) == a.dot_y(side) - y
+}
+
+proof fn next_row_spans(a: Row, b: Row, next: Row, quotient: Shift, screen: Screen) {
+  require span_step(a, b, screen)
+  require next.factor.value() == a.factor.value().minus(b.factor.value().times(quotient))
+  require next.remainder.value() == a.remainder.value().minus(b.remainder.value().times(quotient))
+  claim span_step(b, next, screen)
+
+  prove determinant(b, next) == determinant(b, a)
+  prove determinant(next, b) == determinant(a, b)
+}
+
+// The step is the last factor times the last remainder that isn't zero. If the side times `factor`
+// is a multiple of the step, so is that remainder times `factor`, and the remainder cancels.
+proof fn last_factor_divides(a: Row, last: Row, side: Point, screen: Screen, factor: Shift) {
+  require a.holds(side, screen), span_step(a, last, screen), last.remainder.value().is_zero()
+  require step_of(screen).divides(side.value().times(factor))
+  claim last.factor.value().divides(factor)
+
+  step = step_of(screen)
+  remainder = a.remainder.value()
+  shifts.divides_remainder(step, side.value(), a.factor.value(), remainder, factor)
+  shifts.sign_is_ignored(step, last.factor.value().times(remainder), factor.times(remainder))
+  shifts.factor_cancels(last.factor.value(), factor, remainder)
 }

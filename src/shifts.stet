@@ -1,0 +1,121 @@
+// The arithmetic behind the proofs about cells. Nothing here is built into the program.
+
+// A move of x pixels right and y up, of any size. It multiplies as the complex number x + yi does.
+pub spec data Shift { x: Int, y: Int }
+
+pub spec fn Shift.is_zero(self) -> Bool { @x == 0 and @y == 0 }
+
+// The square of the shift's length.
+pub spec fn Shift.norm(self) -> Int {
+  claim result >= 0 and (result == 0) == @is_zero()
+
+  @x * @x + @y * @y
+}
+
+pub spec fn Shift.minus(self, other: Shift) -> Shift { Shift { x: @x - other.x, y: @y - other.y } }
+
+pub spec fn Shift.times(self, other: Shift) -> Shift {
+  Shift { x: @x * other.x - @y * other.y, y: @x * other.y + @y * other.x }
+}
+
+// Whether `other` is a whole number of these shifts, and a whole number at right angles to them.
+pub spec fn Shift.divides(self, other: Shift) -> Bool {
+  not @is_zero()
+    and (other.x * @x + other.y * @y).floor_mod(@norm()) == 0
+    and (other.y * @x - other.x * @y).floor_mod(@norm()) == 0
+}
+
+// Those two whole numbers, if `divisor` divides this shift.
+pub spec fn Shift.over(self, divisor: Shift) -> Shift {
+  if divisor.is_zero() { return divisor }
+
+  Shift {
+    x: (@x * divisor.x + @y * divisor.y).floor_div(divisor.norm()),
+    y: (@y * divisor.x - @x * divisor.y).floor_div(divisor.norm()),
+  }
+}
+
+pub proof fn factor_divides(factor: Shift, other: Shift) {
+  require not factor.is_zero()
+  claim factor.divides(factor.times(other))
+}
+
+pub proof fn quotient_restores(divisor: Shift, multiple: Shift) {
+  require divisor.divides(multiple)
+  claim divisor.times(multiple.over(divisor)) == multiple
+}
+
+pub proof fn norms_multiply(a: Shift, b: Shift) {
+  claim a.times(b).norm() == a.norm() * b.norm()
+  claim a.times(b).is_zero() == (a.is_zero() or b.is_zero())
+}
+
+pub proof fn factor_cancels(a: Shift, b: Shift, factor: Shift) {
+  require a.times(factor).divides(b.times(factor))
+  claim a.divides(b)
+
+  quotient = b.times(factor).over(a.times(factor))
+  quotient_restores(a.times(factor), b.times(factor))
+  norms_multiply(a, factor)
+  norms_multiply(b.minus(a.times(quotient)), factor)
+  prove b.minus(a.times(quotient)).times(factor).is_zero()
+  prove b == a.times(quotient)
+  factor_divides(a, quotient)
+}
+
+pub proof fn sign_is_ignored(a: Shift, b: Shift, multiple: Shift) {
+  require a.divides(multiple), b == a or (b.x == -a.x and b.y == -a.y)
+  claim b.divides(multiple)
+
+  quotient = multiple.over(a)
+  quotient_restores(a, multiple)
+  if b != a { factor_divides(b, Shift { x: -quotient.x, y: -quotient.y }) }
+}
+
+// If `side` times `factor` is `remainder` away from a multiple, then whatever takes `side` to a
+// multiple takes `remainder` to one too.
+pub proof fn divides_remainder(
+  step: Shift,
+  side: Shift,
+  factor: Shift,
+  remainder: Shift,
+  other: Shift,
+) {
+  require step.divides(side.times(factor).minus(remainder)), step.divides(side.times(other))
+  claim step.divides(other.times(remainder))
+
+  near = side.times(factor).minus(remainder)
+  prove other.times(remainder) == side.times(other).times(factor).minus(near.times(other))
+  divides_combination(step, side.times(other), factor, near, other)
+}
+
+proof fn divides_combination(divisor: Shift, a: Shift, m: Shift, b: Shift, n: Shift) {
+  require divisor.divides(a), divisor.divides(b)
+  claim divisor.divides(a.times(m).minus(b.times(n)))
+
+  quotient_restores(divisor, a)
+  quotient_restores(divisor, b)
+  quotient = a.over(divisor).times(m).minus(b.over(divisor).times(n))
+  prove divisor.times(quotient)
+    == divisor.times(a.over(divisor)).times(m).minus(divisor.times(b.over(divisor)).times(n))
+  factor_divides(divisor, quotient)
+}
+
+pub proof fn multiple_is_no_shorter(divisor: Shift, multiple: Shift) {
+  require divisor.divides(multiple), not multiple.is_zero()
+  claim divisor.norm() <= multiple.norm()
+
+  quotient_restores(divisor, multiple)
+  norms_multiply(divisor, multiple.over(divisor))
+}
+
+pub proof fn product_divides(a: Shift, b: Shift, multiple: Shift) {
+  require a.divides(multiple), b.divides(multiple.over(a))
+  claim a.times(b).divides(multiple)
+
+  quotient_restores(a, multiple)
+  quotient_restores(b, multiple.over(a))
+  norms_multiply(a, b)
+  prove a.times(b).times(multiple.over(a).over(b)) == multiple
+  factor_divides(a.times(b), multiple.over(a).over(b))
+}
