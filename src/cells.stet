@@ -79,10 +79,21 @@ pub fn Cell.upright_width(self) -> Integer {
     if @tiles(screen) { screen.has_dot_at(result.value(), 0) }
   }
 
-  divisor = @side.x.magnitude.gcd(@side.y.magnitude).to_integer()
-  corner = @side.times(@side.mirrored().shrunk(divisor))
-  if not corner.y.is_zero() { panic("a number times its mirror image is real") }
-  corner.x
+  claim result.value() > 0
+  claim every side: Shift {
+    if side.x > 0 and side.y == 0 and @side.value().divides(side) { result.value() <= side.x }
+  }
+
+  divisor = @side.common_divisor()
+  factor = @side.mirrored().shrunk(divisor)
+  proof shifts.mirror_makes_upright(@side.value(), divisor.value(), factor.value())
+  @side.times(factor).x
+}
+
+// The harm: no narrower upright square than the common tile repeats every screen.
+pub proof fn no_tile_is_smaller(set: [Screen], side: Shift) {
+  require is_shared_dot(set, side), side.x > 0, side.y == 0
+  claim common_cell(set).upright_width().value() <= side.x
 }
 
 // Returns the length of the cell's side, in pixels.
@@ -171,8 +182,46 @@ fn Point.times(self, other: Point) -> Point {
   Point { x: @x.mul(other.x).sub(@y.mul(other.y)), y: @x.mul(other.y).add(@y.mul(other.x)) }
 }
 
+// Returns the greatest common divisor of x and y. `big` has a gcd too, but it isn't proved.
+fn Point.common_divisor(self) -> Integer {
+  claim if not @value().is_zero() { @value().has_gcd(result.value()) }
+
+  var earlier = @x.abs(), latest = @y.abs()
+
+  // These say how to make each of the two from x and y, and how to make x and y from the two.
+  spec var to_earlier = Shift { x: if @x.value() < 0 { -1 } else { 1 }, y: 0 }
+  spec var to_latest = Shift { x: 0, y: if @y.value() < 0 { -1 } else { 1 } }
+  spec var to_x = to_earlier
+  spec var to_y = to_latest
+  while earlier.div_rem_floor(latest) is some(division) {
+    invariant earlier.value() >= 0 and latest.value() >= 0
+    invariant earlier.value() == @value().dot(to_earlier)
+    invariant latest.value() == @value().dot(to_latest)
+    invariant @x.value() == to_x.x * earlier.value() + to_x.y * latest.value()
+    invariant @y.value() == to_y.x * earlier.value() + to_y.y * latest.value()
+
+    spec quotient = division.quotient.value()
+    spec to_next = to_earlier.minus(to_latest.times(Shift { x: quotient, y: 0 }))
+    spec to_earlier = to_latest
+    spec to_latest = to_next
+    spec to_x = Shift { x: to_x.x * quotient + to_x.y, y: to_x.x }
+    spec to_y = Shift { x: to_y.x * quotient + to_y.y, y: to_y.x }
+    earlier = replace(edit latest, division.remainder)
+  }
+
+  earlier
+}
+
 // Divides by a real number, and rounds to the nearest point.
 fn Point.shrunk(self, divisor: Integer) -> Point {
+  claim if divisor.value() > 0 and @x.value().floor_mod(divisor.value()) == 0 {
+    result.x.value() * divisor.value() == @x.value()
+  }
+
+  claim if divisor.value() > 0 and @y.value().floor_mod(divisor.value()) == 0 {
+    result.y.value() * divisor.value() == @y.value()
+  }
+
   Point {
     x: @x.div_rounded(divisor, :half_even) else panic("the divisor isn't zero"),
     y: @y.div_rounded(divisor, :half_even) else panic("the divisor isn't zero"),

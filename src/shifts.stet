@@ -18,6 +18,16 @@ pub spec fn Shift.times(self, other: Shift) -> Shift {
   Shift { x: @x * other.x - @y * other.y, y: @x * other.y + @y * other.x }
 }
 
+pub spec fn Shift.dot(self, other: Shift) -> Int { @x * other.x + @y * other.y }
+
+// A common divisor of x and y is the greatest if some multiples of them add up to it.
+pub spec fn Shift.has_gcd(self, divisor: Int) -> Bool {
+  divisor > 0
+    and @x.floor_mod(divisor) == 0
+    and @y.floor_mod(divisor) == 0
+    and any multiples: Shift { @dot(multiples) == divisor }
+}
+
 // Whether `other` is a whole number of these shifts, and a whole number at right angles to them.
 pub spec fn Shift.divides(self, other: Shift) -> Bool {
   not @is_zero()
@@ -118,4 +128,40 @@ pub proof fn product_divides(a: Shift, b: Shift, multiple: Shift) {
   norms_multiply(a, b)
   prove a.times(b).times(multiple.over(a).over(b)) == multiple
   factor_divides(a.times(b), multiple.over(a).over(b))
+}
+
+// A side times its mirror image is level. With their common divisor taken out of that mirror image,
+// it's the shortest level multiple.
+pub proof fn mirror_makes_upright(side: Shift, divisor: Int, factor: Shift) {
+  require side.has_gcd(divisor), factor.x * divisor == side.x, factor.y * divisor == -side.y
+  claim side.times(factor).x > 0 and side.times(factor).y == 0
+  claim every level: Shift {
+    if level.x > 0 and level.y == 0 and side.divides(level) { side.times(factor).x <= level.x }
+  }
+
+  width = side.times(factor).x
+  prove width * divisor == side.norm()
+  prove every multiples: Shift {
+    every level: Shift {
+      if side.dot(multiples) == divisor and level.x > 0 and level.y == 0 and side.divides(level) {
+        width <= level.x
+      }
+    }
+  } by {
+    level_multiple_is_no_shorter(side, multiples, width, level)
+  }
+}
+
+proof fn level_multiple_is_no_shorter(side: Shift, multiples: Shift, width: Int, level: Shift) {
+  require side.dot(multiples) > 0, width * side.dot(multiples) == side.norm()
+  require level.x > 0, level.y == 0, side.divides(level)
+  claim width <= level.x
+
+  quotient = level.over(side)
+  prove level.x * side.x == quotient.x * side.norm()
+  prove level.x * side.y == -quotient.y * side.norm()
+  count = quotient.x * multiples.x - quotient.y * multiples.y
+  prove level.x * side.dot(multiples) == count * side.norm()
+  prove level.x * side.dot(multiples) == count * width * side.dot(multiples)
+  prove level.x == count * width
 }
