@@ -65,11 +65,26 @@ pub fn common_cell(set: [Screen]) -> Cell {
   Cell { side: side.times(turn) }
 }
 
-// The harm: no shorter step than the common cell's side leads to a dot of every screen.
+// Whether each ink's pixels are the same after this shift.
+spec fn overlap_repeats_at(set: [Screen], shift: Shift) -> Bool {
+  every screen in set { screen.repeats_at(shift) }
+}
+
+proof fn repeat_is_shared_dot(set: [Screen], shift: Shift) {
+  require overlap_repeats_at(set, shift)
+  claim is_shared_dot(set, shift)
+
+  prove every screen in set { screen.has_dot_at(shift.x, shift.y) } by {
+    screens.repeats_only_at_dots(screen, shift)
+  }
+}
+
+// The harm, in pixels: the overlap never repeats sooner than the common cell says.
 pub proof fn no_cell_is_smaller(set: [Screen], side: Shift) {
-  require is_shared_dot(set, side), not side.is_zero()
+  require overlap_repeats_at(set, side), not side.is_zero()
   claim common_cell(set).side.value().norm() <= side.norm()
 
+  repeat_is_shared_dot(set, side)
   shifts.multiple_is_no_shorter(common_cell(set).side.value(), side)
 }
 
@@ -90,10 +105,12 @@ pub fn Cell.upright_width(self) -> Integer {
   @side.times(factor).x
 }
 
-// The harm: no narrower upright square than the common tile repeats every screen.
+// The harm, in pixels: the overlap never repeats in a narrower upright square than the common tile.
 pub proof fn no_tile_is_smaller(set: [Screen], side: Shift) {
-  require is_shared_dot(set, side), side.x > 0, side.y == 0
+  require overlap_repeats_at(set, side), side.x > 0, side.y == 0
   claim common_cell(set).upright_width().value() <= side.x
+
+  repeat_is_shared_dot(set, side)
 }
 
 // Returns the length of the cell's side, in pixels.

@@ -1,6 +1,10 @@
 // One ink's screen: a square grid of dots, whose step is a whole number of printer pixels.
 // Everywhere in this program x runs to the right, y runs up, and angles turn counterclockwise.
 
+part proofs/screens
+
+import ./shifts { Shift }
+
 // This is far more than any halftone needs, and lets `is_inked` work in 64 bits.
 pub const max_step = 15_000
 
@@ -29,6 +33,13 @@ pub spec fn Screen.has_ink_at(self, x: Int, y: Int) -> Bool {
   along = (x * @x + y * @y).floor_mod(@area())
   across = (y * @x - x * @y).floor_mod(@area())
   @is_in_dot(along, across)
+}
+
+// Whether every pixel is the same as the one that's `shift` away from it.
+pub spec fn Screen.repeats_at(self, shift: Shift) -> Bool {
+  every pixel: Shift {
+    @has_ink_at(pixel.x + shift.x, pixel.y + shift.y) == @has_ink_at(pixel.x, pixel.y)
+  }
 }
 
 // Returns whether the pixel at (x, y) gets ink in a flat tint.
@@ -77,4 +88,32 @@ proof fn multiple_keeps_remainder(n: Int, multiple: Int, divisor: Int) {
   require divisor > 0, multiple.floor_mod(divisor) == 0
   claim (n + multiple).floor_mod(divisor) == n.floor_mod(divisor)
   claim (n - multiple).floor_mod(divisor) == n.floor_mod(divisor)
+}
+
+// A screen's pixels repeat from one dot to another, and at no other shift.
+//
+// A shift that repeats them has to end inside a dot. The diagonal of its square repeats them too,
+// and ends √2 times as far from a dot's center. That can't go on, unless the distance is zero.
+pub proof fn repeats_only_at_dots(screen: Screen, shift: Shift) {
+  require screen.repeats_at(shift)
+  claim screen.has_dot_at(shift.x, shift.y)
+  decreases max(screen.area() * screen.area() - screen.offset(shift).norm(), 0)
+
+  origin = Shift { x: 0, y: 0 }
+  prove screen.has_ink_at(origin.x + shift.x, origin.y + shift.y)
+    == screen.has_ink_at(origin.x, origin.y)
+  prove screen.has_ink_at(0, 0)
+  ink_is_near_center(screen, shift)
+  if screen.offset(shift).is_zero() { return }
+
+  diagonal = Shift { x: shift.x - shift.y, y: shift.y + shift.x }
+  prove every pixel: Shift {
+    screen.has_ink_at(pixel.x + diagonal.x, pixel.y + diagonal.y)
+      == screen.has_ink_at(pixel.x, pixel.y)
+  } by {
+    diagonal_repeats(screen, shift, pixel)
+  }
+
+  diagonal_ends_further(screen, shift)
+  repeats_only_at_dots(screen, diagonal)
 }
