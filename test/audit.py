@@ -32,6 +32,20 @@ def is_dot(screen, x, y):
     return (x * a + y * b) % (a * a + b * b) == 0 == (y * a - x * b) % (a * a + b * b)
 
 
+def is_smallest(cell, screens):
+    """Whether no whole part of the cell's side, straight or tilted, is a dot of every screen."""
+    x, y = cell
+    reach = max(abs(a) + abs(b) for a, b, _ in screens)
+    for a, b in itertools.product(range(1, reach + 1), range(reach + 1)):
+        norm = a * a + b * b
+        if norm > 1 and is_dot((a, b, None), x, y):
+            part = (x * a + y * b) // norm, (y * a - x * b) // norm
+            if all(is_dot(screen, *part) for screen in screens):
+                return False
+
+    return True
+
+
 def squared_frequencies(screens, order):
     """Adds up each handful of the screens' frequencies, and squares each distinct sum's length."""
     waves = []
@@ -48,17 +62,104 @@ def squared_frequencies(screens, order):
                 yield sum(xs) ** 2 + sum(ys) ** 2
 
 
+def sum_in(line, screens):
+    """Adds up the frequencies that a line names, as in `ink0(1,0) + ink2(-1,1)`."""
+    terms = numbers(r"ink(\d+)\((-?\d+),(-?\d+)\)", line)
+    assert len(terms) >= 2, line
+    x = y = Fraction(0)
+    for ink, along, across in terms:
+        a, b, _ = screens[ink]
+        x += Fraction(along * a - across * b, a * a + b * b)
+        y += Fraction(along * b + across * a, a * a + b * b)
+
+    return x, y
+
+
+def check_named_sums(section, dpi, lowest):
+    """The inks that each line names really do make that beat, or really do cancel."""
+    screens = screens_of(section)
+    near, exact = section.split("Nearly cancel")[1].split("Cancel exactly")
+    beats, cancellations = near.strip().splitlines()[1:], exact.splitlines()[1:]
+    assert len(set(beats + cancellations)) == len(beats + cancellations), section
+    assert all(sum_in(line, screens) == (0, 0) for line in cancellations), section
+    for line in beats:
+        x, y = sum_in(line, screens)
+        period, angle = re.search(r"([\d.]+) mm apart +at (\d+)°", line).groups()
+        assert abs(float(period) - 25.4 / dpi / math.hypot(x, y)) < 0.000501, line
+        assert line.endswith("TOO COARSE") == (x * x + y * y < lowest**2), line
+
+        # Bands run at a right angle to their frequency.
+        between = (int(angle) - math.degrees(math.atan2(y, x))) % 180
+        assert int(angle) < 180 and abs(between - 90) < 0.501, line
+
+
+def check_table(section, dpi, inks):
+    """Each row has its own ink's name, its smallest tile, and its step's true measures."""
+    rows = section.splitlines()[2:]
+    for at, (screen, (lpi, angle)) in enumerate(zip(screens_of(section), inks)):
+        assert not any(is_dot(screen, width, 0) for width in range(1, screen[2])), rows[at]
+        step = complex(*screen[:2])
+        change = step / cmath.rect(dpi / lpi, math.radians(angle))
+        turn = math.degrees(cmath.phase(change))
+        stretch = 100 * (abs(change) - 1)
+        expected = dpi / abs(step), 25.4 * abs(step) / dpi, stretch, angle + turn, turn
+        printed = re.findall(r"[-+]?\d+\.\d+", rows[at])
+        assert rows[at].split()[0] == f"ink{at}" and len(printed) == len(expected), rows[at]
+        for text, value in zip(printed, expected):
+            assert abs(float(text) - value) < 0.501 / 10 ** len(text.split(".")[1]), rows[at]
+
+
+def ranked_sets(dpi, inks):
+    """Lists every set within the default tolerances, with its total drift, nearest first."""
+    choices = []
+    for lpi, angle in inks:
+        ideal = cmath.rect(dpi / lpi, math.radians(angle))
+        reach = range(-2 * dpi // lpi, 2 * dpi // lpi)
+        changes = {(x, y): complex(x, y) / ideal for x in reach for y in reach}
+        choices.append([
+            (round(abs(change - 1) * 1e6), step)
+            for step, change in changes.items()
+            if abs(abs(change) - 1) < 0.1 + 1e-9
+            and abs(math.degrees(cmath.phase(change))) < 5 + 1e-9
+        ])
+
+    pairs = (zip(*grids) for grids in itertools.product(*choices))
+    return sorted((sum(drifts), steps) for drifts, steps in pairs)
+
+
+def check_ranking(sections, dpi, lowest, order, inks):
+    """The sets are the three nearest that pass, and the rejected one is the nearest of all."""
+
+    def passes(candidate):
+        squares = squared_frequencies([(*step, None) for step in candidate[1]], order)
+        return not any(0 < square < lowest**2 for square in squares)
+
+    def shown(section):
+        return section.splitlines()[0], tuple(screen[:2] for screen in screens_of(section))
+
+    ranked = ranked_sets(dpi, inks)
+    for at, (drift, steps) in enumerate(itertools.islice(filter(passes, ranked), 3)):
+        title = f"SET {at + 1}: recommended, {drift / len(inks) / 1e4:.1f}% from what you asked for"
+        assert shown(sections[at]) == (title, steps), (sections[at], title, steps)
+
+    assert sections[3].startswith("REJECTED") and shown(sections[3])[1] == ranked[0][1], sections[3]
+
+
 def check_report(dpi, limit, order, inks):
     words = " ".join(f"ink{at}:{lpi}lpi:{angle}" for at, (lpi, angle) in enumerate(inks))
     sections = run(f"--dpi {dpi} --limit {limit} --order {order} --beats 9999 {words}")
     assert len(sections) == 4, sections
     lowest = Fraction("25.4") / (Fraction(limit) * dpi)
+    check_ranking(sections, dpi, lowest, order, inks)
     for section in sections:
+        check_table(section, dpi, inks)
+        check_named_sums(section, dpi, lowest)
         screens = screens_of(section)
         [cell] = numbers(r"on the step \((\d+), (\d+)\)", section)
         [(tile,)] = numbers(r"upright square of (\d+) px", section)
         assert len(screens) == len(inks), section
         assert tile == math.lcm(*(screen[2] for screen in screens)), section
+        assert is_smallest(cell, screens), section
         for screen, (lpi, angle) in zip(screens, inks):
             assert is_dot(screen, *cell) and is_dot(screen, screen[2], 0), section
             change = complex(*screen[:2]) / cmath.rect(dpi / lpi, math.radians(angle))
@@ -123,4 +224,5 @@ def check_image():
 check_report(600, "2.822", 3, [(45, 15), (45, 75), (45, 0), (45, 45)])
 check_report(1200, "3.5", 4, [(55, 22.5), (50, 52.5), (45, -7.5)])
 check_report(1440, "2", 2, [(40, 100), (42, 200), (35, -35)])
+check_report(600, "2.2", 6, [(45, 15), (50, 50)])
 check_image()
