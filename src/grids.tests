@@ -45,6 +45,7 @@ test "a wide spacing loses none of its furthest grids" {
   angle = each(0.0, 90.0, 180.0, -90.0)
   found = steps(10_000.0, angle, Tolerance { percent: 2.0, degrees: 0.0 }, 999)
   expect found.map(((x, y)) => (x + y).abs()).sorted() == List.filled_by(401, at => 9800 + at)
+  expect steps(1000.0, angle, Tolerance { percent: 49.9, degrees: 0.0 }, 9999).size == 999
 
   // These are all the steps that are exactly 250 long. The last two are 36.87° from level.
   expect steps(250.0, 0.0, Tolerance { percent: 0.0, degrees: 37.0 })

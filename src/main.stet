@@ -86,6 +86,7 @@ fn request_of(options: Options) -> Request {
       and result.tolerance.degrees == options.angle_tolerance
       and result.set_count == options.sets
       and result.grid_count == options.grids
+      and result.search_time == options.search_time
   }
 
   claim if succeeds { are_read_from(result.inks, options.inks, options.dpi) }

@@ -104,6 +104,24 @@ test "if the image can't be saved, it still reports, and exits with 3" with scen
   })
 }
 
+test "it says what it left out, for each reason, whether or not it found a set" with scenarios {
+  (limit, exit_code) = each((50, 0), (1, 1))
+  (grid_count, has_untried_grids) = each((2, true), (99, false))
+  (time, is_cut_short) = each(("0s", true), ("1m", false))
+  with_tool(() => {
+    result = run_command("{process} --limit {limit} --grids {grid_count} --search-time {time}")
+    expect result.exit_code == exit_code
+    expect result.stdout.contains("grids were tried") == has_untried_grids
+    expect result.stdout.contains("The search stopped") == is_cut_short
+  })
+}
+
+test "a long list of sets is printed in full" with scenarios {
+  with_tool(() => {
+    expect titles("{process} --limit 50 --sets 12") == List.filled_by(12, at => "SET {at + 1}")
+  })
+}
+
 test "with no time to search, it still judges the nearest grids, and says that it stopped"
     with scenarios {
   with_tool(() => {

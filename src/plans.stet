@@ -50,6 +50,13 @@ pub type Refusal = repeated_name(Text) | too_many_sums | no_grid(name: Text)
 pub fn make(request: Request) -> Plan {
   claim if succeeds { identical(result.request, request) }
 
+  // The plan has every set that the search kept, and knows if the search stopped early.
+  claim if succeeds {
+    last search.best_sets returned found
+      and result.recommended == found.best
+      and result.is_cut_short == found.is_cut_short
+  }
+
   if sums.are_too_many(request.inks.size, request.test.order) { fail Refusal.too_many_sums }
 
   var names = Set<Text>(), choices = List<Choices>(), has_untried_grids = false
