@@ -44,3 +44,5 @@ test "a refusal names the ink" {
 }
 
 expect default_limit(request_for(["a:0.5mm:0", "b:0.8mm:30"], 3).inks, 600) == 4
+expect default_limit(request_for(["a:0.8mm:0", "b:0.5mm:30"], 3).inks, 600) == 4
+expect default_limit([Ink { name: "a", spacing: 2.0, angle: 0.0 }], 1_000_000) == 0.001

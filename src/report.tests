@@ -30,6 +30,22 @@ test "a recommended set has its screens, its cell and its beats" {
   ]
 }
 
+test "a tilted cell and its upright tile each have their own width" {
+  text = report_on(["red:0.632mm:18.4", "blue:0.632mm:71.6"], 9, 2)
+  expect text.contains("Common cell: a square on the step (10, 10), 1.414 mm wide\n")
+  expect text.contains("Common tile: an upright square of 20 px, 2.000 mm wide\n")
+}
+
+test "beats that are over the limit are counted even if they aren't listed" {
+  expect report_on(["red:1mm:0", "blue:1.1mm:0"], 0.1, 2)
+    .contains("the slowest 2 of 4 beats, 4 over the limit")
+}
+
+test "a beat names its own inks, however many there are" {
+  words = ["a:0.2mm:0", "b:0.3mm:0", "c:0.4mm:0", "d:0.5mm:0", "e:1mm:0", "f:1.1mm:0"]
+  expect report_on(words, 5, 2).contains("11.000 mm apart  at 90°  e(1,0) + f(-1,0)  TOO COARSE")
+}
+
 test "a set that fails is only shown as rejected, with the inks to blame" {
   text = report_on(["red:1mm:0", "blue:1.1mm:0"], 10.999, 2)
   expect text.contains("REJECTED")
