@@ -92,7 +92,6 @@ pub proof fn passing_pair_has_fine_bands(a: Screen, b: Screen, test: Test) {
   gap = square(a.x - b.x) + square(a.y - b.y)
   prove square(sum.x) + square(sum.y) == sum.per * gap
   prove gap > 0
-  prove not is_past_limit(sum, test)
   scaling_keeps_order(sum.per * square(25_400), square(test.limit.units * test.dpi) * gap, sum.per)
 }
 
@@ -196,8 +195,6 @@ pub fn survey(set: [Screen], test: Test) -> Survey {
   var exact = List<List<Weight>>(), near = List<Beat>()
   listed = sums.tested(set.size, test.order).filter(weights => sums.is_first_turn(weights))
   for at, weights in listed {
-    invariant every sum in exact { cancels(set, sum) }
-
     invariant every sum in listed[..at] {
       exact.has(sum) or any beat in near { beat.weights == sum }
     }

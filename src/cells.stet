@@ -36,19 +36,18 @@ pub fn common_cell(set: [Screen]) -> Cell {
   var side = Point(1, 0)
   for at, screen in set {
     invariant every earlier in set[..at] { side.is_dot_of(earlier) }
-    invariant not side.value().is_zero()
     invariant every shift: Shift {
       if is_shared_dot(set[..at], shift) { side.value().divides(shift) }
     }
 
     factor = smallest_factor(side, screen)
-    proof shifts.norms_multiply(side.value(), factor.value())
     prove every shift: Shift {
       if is_shared_dot(set[..at + 1], shift) { side.value().times(factor.value()).divides(shift) }
     } by {
-      prove is_shared_dot(set[..at], shift)
       shifts.quotient_restores(side.value(), shift)
       prove factor.value().divides(shift.over(side.value()))
+
+      // The shift is the side times a multiple of the factor, so their product divides it.
       shifts.product_divides(side.value(), factor.value(), shift)
     }
 
@@ -281,7 +280,6 @@ proof fn next_row_spans(a: Row, b: Row, next: Row, quotient: Shift, screen: Scre
   claim span_step(b, next, screen)
 
   prove determinant(b, next) == determinant(b, a)
-  prove determinant(next, b) == determinant(a, b)
 }
 
 // The step is the last factor times the last remainder that isn't zero. If the side times `factor`

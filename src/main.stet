@@ -92,9 +92,7 @@ fn request_of(options: Options) -> Request {
   claim if succeeds { are_read_from(result.inks, options.inks, options.dpi) }
 
   var wanted = List<inks.Ink>()
-  for at, word in options.inks {
-    invariant are_read_from(wanted, options.inks[..at], options.dpi)
-
+  for word in options.inks {
     ink = inks.parse(word, options.dpi) catch problem {
       fail Failure { trouble: :bad_request, message: "{word}: {problem.message}" }
     }

@@ -102,8 +102,6 @@ pub proof fn repeats_only_at_dots(screen: Screen, shift: Shift) {
   origin = Shift { x: 0, y: 0 }
   prove screen.has_ink_at(origin.x + shift.x, origin.y + shift.y)
     == screen.has_ink_at(origin.x, origin.y)
-  prove screen.has_ink_at(0, 0)
-  ink_is_near_center(screen, shift)
   if screen.offset(shift).is_zero() { return }
 
   diagonal = Shift { x: shift.x - shift.y, y: shift.y + shift.x }

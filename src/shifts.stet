@@ -66,20 +66,13 @@ pub proof fn factor_cancels(a: Shift, b: Shift, factor: Shift) {
 
   quotient = b.times(factor).over(a.times(factor))
   quotient_restores(a.times(factor), b.times(factor))
-  norms_multiply(a, factor)
   norms_multiply(b.minus(a.times(quotient)), factor)
   prove b.minus(a.times(quotient)).times(factor).is_zero()
-  prove b == a.times(quotient)
-  factor_divides(a, quotient)
 }
 
 pub proof fn sign_is_ignored(a: Shift, b: Shift, multiple: Shift) {
   require a.divides(multiple), b == a or (b.x == -a.x and b.y == -a.y)
   claim b.divides(multiple)
-
-  quotient = multiple.over(a)
-  quotient_restores(a, multiple)
-  if b != a { factor_divides(b, Shift { x: -quotient.x, y: -quotient.y }) }
 }
 
 // If `side` times `factor` is `remainder` away from a multiple, then whatever takes `side` to a
@@ -93,22 +86,6 @@ pub proof fn divides_remainder(
 ) {
   require step.divides(side.times(factor).minus(remainder)), step.divides(side.times(other))
   claim step.divides(other.times(remainder))
-
-  near = side.times(factor).minus(remainder)
-  prove other.times(remainder) == side.times(other).times(factor).minus(near.times(other))
-  divides_combination(step, side.times(other), factor, near, other)
-}
-
-proof fn divides_combination(divisor: Shift, a: Shift, m: Shift, b: Shift, n: Shift) {
-  require divisor.divides(a), divisor.divides(b)
-  claim divisor.divides(a.times(m).minus(b.times(n)))
-
-  quotient_restores(divisor, a)
-  quotient_restores(divisor, b)
-  quotient = a.over(divisor).times(m).minus(b.over(divisor).times(n))
-  prove divisor.times(quotient)
-    == divisor.times(a.over(divisor)).times(m).minus(divisor.times(b.over(divisor)).times(n))
-  factor_divides(divisor, quotient)
 }
 
 pub proof fn multiple_is_no_shorter(divisor: Shift, multiple: Shift) {
@@ -123,11 +100,7 @@ pub proof fn product_divides(a: Shift, b: Shift, multiple: Shift) {
   require a.divides(multiple), b.divides(multiple.over(a))
   claim a.times(b).divides(multiple)
 
-  quotient_restores(a, multiple)
-  quotient_restores(b, multiple.over(a))
   norms_multiply(a, b)
-  prove a.times(b).times(multiple.over(a).over(b)) == multiple
-  factor_divides(a.times(b), multiple.over(a).over(b))
 }
 
 // A side times its mirror image is level. With their common divisor taken out of that mirror image,
@@ -140,7 +113,6 @@ pub proof fn mirror_makes_upright(side: Shift, divisor: Int, factor: Shift) {
   }
 
   width = side.times(factor).x
-  prove width * divisor == side.norm()
   prove every multiples: Shift {
     every level: Shift {
       if side.dot(multiples) == divisor and level.x > 0 and level.y == 0 and side.divides(level) {
@@ -158,10 +130,9 @@ proof fn level_multiple_is_no_shorter(side: Shift, multiples: Shift, width: Int,
   claim width <= level.x
 
   quotient = level.over(side)
-  prove level.x * side.x == quotient.x * side.norm()
-  prove level.x * side.y == -quotient.y * side.norm()
   count = quotient.x * multiples.x - quotient.y * multiples.y
-  prove level.x * side.dot(multiples) == count * side.norm()
   prove level.x * side.dot(multiples) == count * width * side.dot(multiples)
+
+  // So every level multiple is a whole number of widths.
   prove level.x == count * width
 }

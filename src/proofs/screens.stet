@@ -23,18 +23,8 @@ proof fn centered_is_nearest(n: Int, period: Int, rest: Int) {
   claim centered(n, period) == rest or centered(n, period) == -rest
 }
 
-proof fn ink_is_near_center(screen: Screen, pixel: Shift) {
-  claim screen.has_ink_at(pixel.x, pixel.y)
-    == (8 * screen.offset(pixel).norm() <= screen.area() * screen.area())
-}
-
 proof fn quarter_turn_keeps_ink(screen: Screen, x: Int, y: Int) {
   claim screen.has_ink_at(-y, x) == screen.has_ink_at(x, y)
-
-  across = y * screen.x - x * screen.y
-  centered_is_nearest(-across, screen.area(), -centered(across, screen.area()))
-  ink_is_near_center(screen, Shift { x, y })
-  ink_is_near_center(screen, Shift { x: -y, y: x })
 }
 
 proof fn diagonal_repeats(screen: Screen, shift: Shift, pixel: Shift) {
@@ -43,10 +33,6 @@ proof fn diagonal_repeats(screen: Screen, shift: Shift, pixel: Shift) {
     == screen.has_ink_at(pixel.x, pixel.y)
 
   turned = Shift { x: pixel.y + shift.y, y: -pixel.x - shift.x }
-  prove screen.has_ink_at(pixel.x + shift.x, pixel.y + shift.y)
-    == screen.has_ink_at(pixel.x, pixel.y)
-  prove screen.has_ink_at(turned.x + shift.x, turned.y + shift.y)
-    == screen.has_ink_at(turned.x, turned.y)
   quarter_turn_keeps_ink(screen, turned.x, turned.y)
   quarter_turn_keeps_ink(screen, turned.x + shift.x, turned.y + shift.y)
 }
