@@ -16,13 +16,13 @@
 
 ## Other rules
 - A grid's drift is the distance from its step to the one that was asked for, as a share of that one's length. A set's "% from what you asked for" is its grids' average drift. Ties go to the smaller steps, by x and then y, in the order of the inks.
-- A beat that's exactly at the limit passes, and so does a grid that's exactly at a tolerance.
+- A beat that's exactly at the limit passes, and so does a grid that's exactly at a tolerance. To allow for rounding, a grid may be past one by a billionth of a percent or of a degree.
 - Every tested sum that isn't zero is a beat, and the slowest are listed under "Nearly cancel" even if they're fine.
 - Two inks may get the same grid. That's reported as an exact cancellation.
 - A request needs two inks or more, with different names, and with angles from -360° to 360°.
 - A spacing has to be from 2 to 10,000 printer pixels. Tolerances have to be below 50% and 45°, and a limit has at most three decimal places.
 - A request is refused if its sums, times its inks, would come to over 20 million, which would take too much memory. Eight inks can have an order of 6, and twelve an order of 4.
-- The nearest set is judged even if the search has no time. The search time doesn't cover the report or the image.
+- The nearest set is judged even if the search has no time. The search time doesn't cover finding each ink's grids, the report or the image.
 - If no set passes, the report and the image still show the rejected one. If an ink has no grid within the tolerances, there's only a message.
 - The proof shows round dots at a tint of about 40%, in transparent inks on white. A patch is from 200 to 2,000 pixels wide.
 - An ink with no color takes the one that its name means, or a spare one if the name means none or one that's too pale to see.

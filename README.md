@@ -54,12 +54,20 @@ The proof image has a patch for each of the first five sets and the rejected one
 
 ## What's proved, and what's tested
 Proved, for every input on which the code gives an answer:
-- Every screen repeats with no seam at its own step, its tile, the common cell and the common tile. That a cell isn't empty, and that a tile is upright, is checked on every call.
-- A set passes the test exactly when no sum of two inks or more, up to `--order`, makes bands further apart than `--limit`. No such sum is skipped, nothing is rounded, and only sets that pass get on the list of recommendations.
-- A sum is classed as cancelling exactly only if it's zero, and as nearly cancelling only if it isn't.
+- **No seam.** Every screen repeats at its own step, its tile, the common cell and the common tile. No cell or tile is empty, and a tile is upright.
+- **Nothing smaller.** No shorter shift than the common cell's step leaves every ink's pixels the same, and no narrower upright square than a tile does. This is about the inks' screens, and not their colors: inks of one color might look alike sooner.
+- **No coarse bands.** A set passes the test exactly when no sum of two inks or more, up to `--order`, makes bands further apart than `--limit`. No such sum is skipped, and nothing is rounded. Only sets that pass are recommended, and a rejected set does fail.
+- **Exact or near.** A sum is classed as cancelling exactly only if it's zero, and as nearly cancelling only if it isn't.
+- **Your inks, your tolerances.** A recommended or rejected set has one screen for each ink, in your order, and each screen passed the tolerance check for its own ink. That check is in floats. It's proved to keep a spacing within your tolerance, give or take a millionth of a pixel. That it measures angles correctly is only tested.
+
+These proofs stop at the sets, cells and beats that the report and the image are made from. They start at the request, which is proved to hold the options that you gave, and your inks as they were read.
 
 Only tested:
-- That cells and tiles are the smallest, that grids are within your tolerances, and that the search finds the best sets. Each is compared with trying everything, on small cases.
-- Reading inks, listing each beat once, the printed text and its rounded measures, and the image. test/audit.py recomputes the built program's reports in Python, and measures the bands in a proof image.
+- **That you get the nearest sets that pass.** Finding each ink's grids, and the search, are compared with trying everything on small cases, at every order. So is the search's shortcut, with the limit right at a set's slowest beat. It's proved that if any ink had grids left out, or the search stopped early, that gets passed on to the report. Noticing those, and printing the warnings, is tested.
+- **Reading** the command line and each ink, and the default limit.
+- **The report:** listing each beat once, slowest first, and all the printed text with its rounded measures. test/audit.py recomputes the built program's reports in Python, with their ranking and the inks behind each beat.
+- **The image.** A test compares every pixel of six patches and their swatches with their sets, and test/audit.py measures the bands in one. That it's given your `--dpi` is proved, and that the file records it is tested.
+
+Checked on every run: that the options, spacings and angles are in range, and, wherever it isn't proved, that no arithmetic overflows.
 
 It doesn't look for bands from longer sums than `--order`, or between the dots and the threads of your mesh.
