@@ -60,10 +60,10 @@ Proved, for every input on which the code gives an answer:
 - **Exact or near.** A sum is classed as cancelling exactly only if it's zero, and as nearly cancelling only if it isn't.
 - **Your inks, your tolerances.** A recommended or rejected set has one screen for each ink, in your order, and each screen passed the tolerance check for its own ink. That check is in floats. It's proved to keep a spacing within your tolerance, give or take a millionth of a pixel. That it measures angles correctly is only tested.
 
-These proofs stop at the sets, cells and beats that the report and the image are made from. They start at the request, which is proved to hold the options that you gave, and your inks as they were read.
+These proofs stop at the sets, cells and beats that the report and the image are made from. They start at the request, which is proved to hold the options that you gave, and your inks as they were read. That `main` hands that request on, and shows what comes back, is only tested.
 
 Only tested:
-- **That you get the nearest sets that pass.** Finding each ink's grids, and the search, are compared with trying everything on small cases, at every order. So is the search's shortcut, with the limit right at a set's slowest beat. It's proved that if any ink had grids left out, or the search stopped early, that gets passed on to the report. Noticing those, and printing the warnings, is tested.
+- **That you get the nearest sets that pass.** Finding each ink's grids, and the search, are compared with trying everything on small cases, at every order. So is the search's shortcut, with the limit right at a set's slowest beat. It's proved that if any ink had grids left out, or the search stopped early, the plan that the report is written from says so. Noticing those, and printing the warnings, is tested.
 - **Reading** the command line and each ink, and the default limit.
 - **The report:** listing each beat once, slowest first, and all the printed text with its rounded measures. test/audit.py recomputes the built program's reports in Python, with their ranking and the inks behind each beat.
 - **The image.** A test compares every pixel of six patches and their swatches with their sets, and test/audit.py measures the bands in one. That it's given your `--dpi` is proved, and that the file records it is tested.
