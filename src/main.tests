@@ -140,3 +140,13 @@ test "with no time to search, it still judges the nearest grids, and says that i
     expect not run_command(process).stdout.contains("The search stopped")
   })
 }
+
+test "bands that a sum makes against the printer's own pixels count too" with scenarios {
+  // The steps (2, 1), (2, 2) and (3, 0) add up to (59/60, -1/20) cycles a pixel. On whole pixels
+  // that's the same wave as (-1/60, -1/20), whose bands are 19 pixels apart.
+  with_tool(() => {
+    result = run_command("--dpi 300 a:134lpi:27 b:106lpi:45 c:100lpi:0")
+    expect result.exit_code == 1 and not result.stdout.contains("recommended")
+    expect result.stdout.contains("1.606 mm apart  at 162°  a(1,0) + b(0,-1) + c(1,0)  TOO COARSE")
+  })
+}

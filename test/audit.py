@@ -221,8 +221,26 @@ def check_image():
     assert re.search(r"([\d.]+) mm apart +at (\d+)°", section).groups() == (f"{period:.3f}", "0")
 
 
+def check_fine_image():
+    """On a fine grid, the slowest bands in the image are slower than any plain sum of frequencies."""
+    [section] = run("--dpi 300 --order 4 --sets 1 a:73lpi:14:black b:73lpi:76:black")
+    assert screens_of(section) == [(4, 1, 17), (1, 4, 17)], section
+    left, top, side = 8, 22, 170
+    rows = read_rows("halftone-proof.png")[top : top + side]
+    paper = [row[3 * left : 3 * (left + side) : 3].count(255) / side for row in rows]
+
+    def strength(cycles):
+        wave = sum(cmath.rect(n, math.tau * cycles * y / side) for y, n in enumerate(paper))
+        return 2 * abs(wave) / side
+
+    slowest = next(cycles for cycles in range(1, side) if strength(cycles) > 0.01)
+    period = side / slowest * 25.4 / 300
+    assert re.search(r"([\d.]+) mm apart +at \d+°", section)[1] == f"{period:.3f}", (period, section)
+
+
 check_report(600, "2.822", 3, [(45, 15), (45, 75), (45, 0), (45, 45)])
 check_report(1200, "3.5", 4, [(55, 22.5), (50, 52.5), (45, -7.5)])
 check_report(1440, "2", 2, [(40, 100), (42, 200), (35, -35)])
 check_report(600, "2.2", 6, [(45, 15), (50, 50)])
 check_image()
+check_fine_image()
