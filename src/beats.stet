@@ -3,6 +3,7 @@
 
 import big { Integer }
 import ./screens { Screen }
+import ./shifts { Shift }
 import ./sums { Order, Weight }
 
 pub type Dpi = Int where it >= 1, "has to be at least 1"
@@ -40,13 +41,21 @@ spec fn true_frequency(set: [Screen], weights: [Weight], ink_count: Int) -> Frac
   }
 }
 
+// A printer only has whole pixels, where a whole cycle more or less for each pixel makes no
+// difference. So a sum prints as all of these waves at once, and the slowest is the one that shows.
+spec fn Fraction.alias(self, cycles: Shift) -> Fraction {
+  Fraction { x: @x - cycles.x * @per, y: @y - cycles.y * @per, per: @per }
+}
+
+// Whether the sum's wave is the same at every pixel.
 pub spec fn cancels(set: [Screen], weights: [Weight]) -> Bool {
   sum = true_frequency(set, weights, set.size)
-  sum.x == 0 and sum.y == 0
+  sum.x.floor_mod(sum.per) == 0 and sum.y.floor_mod(sum.per) == 0
 }
 
 pub spec fn is_too_coarse(set: [Screen], weights: [Weight], test: Test) -> Bool {
-  not cancels(set, weights) and is_past_limit(true_frequency(set, weights, set.size), test)
+  sum = true_frequency(set, weights, set.size)
+  not cancels(set, weights) and any cycles: Shift { is_past_limit(sum.alias(cycles), test) }
 }
 
 // A beat's bands are per / √(x² + y²) pixels apart, and a pixel is 25,400 / dpi micrometers wide.
@@ -82,8 +91,9 @@ pub fn approve(set: [Screen], test: Test) -> Approved? {
 
 // The harm, as a printer would put it: two different screens with the steps a and b make bands
 // |a| |b| / |a - b| pixels apart, and a pair that passes never has those further apart than the limit.
+// No limit below one pixel can be judged that way, since a printer has no finer bands.
 pub proof fn passing_pair_has_fine_bands(a: Screen, b: Screen, test: Test) {
-  require a != b, has_no_coarse_beat([a, b], test)
+  require a != b, has_no_coarse_beat([a, b], test), test.limit.units * test.dpi >= 25_400
   claim a.area() * b.area() * square(25_400)
     <= square(test.limit.units * test.dpi) * (square(a.x - b.x) + square(a.y - b.y))
 
