@@ -17,7 +17,7 @@
 ## Other rules
 - A grid's drift is the distance from its step to the one that was asked for, as a share of that one's length. A set's "% from what you asked for" is its grids' average drift. Ties go to the smaller steps, by x and then y, in the order of the inks.
 - A beat that's exactly at the limit passes, and so does a grid that's exactly at a tolerance. To allow for rounding, a grid may be past one by a billionth of a percent or of a degree.
-- Every tested sum that isn't zero is a beat, and the slowest are listed under "Nearly cancel" even if they're fine.
+- Every tested sum that doesn't cancel exactly is a beat, and the slowest are listed under "Nearly cancel" even if they're fine. That includes one whose other terms cancel and leave one ink's own dots, so a limit below the widest spacing may refuse a set for those.
 - Two inks may get the same grid. That's reported as an exact cancellation.
 - A request needs two inks or more, with different names, and with angles from -360° to 360°.
 - A spacing has to be from 2 to 10,000 printer pixels. Tolerances have to be below 50% and 45°, and a limit has at most three decimal places.

@@ -47,6 +47,7 @@ The first example's best set is:
 - The **common cell** is the smallest square, often tilted, in which the whole overlap repeats. The **common tile** is the smallest upright one. A large cell does no harm by itself.
 - Frequencies that **nearly cancel** make bands. Each line says how far apart they are, which way they run and which inks make them. A second set of the same bands crosses them at a right angle.
 - Frequencies that **cancel exactly** make none, as long as you register those inks carefully.
+- A printer can't show a whole cycle for each pixel, so a sum that comes to one cancels exactly, and a sum that nearly does makes bands. That only matters when dots are a few pixels apart.
 
 If the grids that are nearest to your request fail the test, they're shown last, as REJECTED, with the beats that are to blame.
 
@@ -56,8 +57,8 @@ The proof image has a patch for each of the first five sets and the rejected one
 Proved, for every input on which the code gives an answer:
 - **No seam.** Every screen repeats at its own step, its tile, the common cell and the common tile. No cell or tile is empty, and a tile is upright.
 - **Nothing smaller.** No shorter shift than the common cell's step leaves every ink's pixels the same, and no narrower upright square than a tile does. This is about the inks' screens, and not their colors: inks of one color might look alike sooner.
-- **No coarse bands.** A set passes the test exactly when no sum of two inks or more, up to `--order`, makes bands further apart than `--limit`. No such sum is skipped, and nothing is rounded. Only sets that pass are recommended, and a rejected set does fail.
-- **Exact or near.** A sum is classed as cancelling exactly only if it's zero, and as nearly cancelling only if it isn't.
+- **No coarse bands.** A set passes the test exactly when no sum of two inks or more, up to `--order`, makes bands further apart than `--limit` on the printer's pixels. No such sum is skipped, and nothing is rounded. Only sets that pass are recommended, and a rejected set does fail.
+- **Exact or near.** A sum is classed as cancelling exactly only if it's zero or whole cycles for each pixel, and as nearly cancelling only if it isn't.
 - **Your inks, your tolerances.** A recommended or rejected set has one screen for each ink, in your order, and each screen passed the tolerance check for its own ink. That check is in floats. It's proved to keep a spacing within your tolerance, give or take a millionth of a pixel. That it measures angles correctly is only tested.
 
 These proofs stop at the sets, cells and beats that the report and the image are made from. They start at the request, which is proved to hold the options that you gave, and your inks as they were read. That `main` hands that request on, and shows what comes back, is only tested.
@@ -66,7 +67,7 @@ Only tested:
 - **That you get the nearest sets that pass.** Finding each ink's grids, and the search, are compared with trying everything on small cases, at every order. So is the search's shortcut, with the limit right at a set's slowest beat. It's proved that if any ink had grids left out, or the search stopped early, the plan that the report is written from says so. Noticing those, and printing the warnings, is tested.
 - **Reading** the command line and each ink, and the default limit.
 - **The report:** listing each beat once, slowest first, and all the printed text with its rounded measures. test/audit.py recomputes the built program's reports in Python, with their ranking and the inks behind each beat.
-- **The image.** A test compares every pixel of six patches and their swatches with their sets, and test/audit.py measures the bands in one. That it's given your `--dpi` is proved, and that the file records it is tested.
+- **The image.** A test compares every pixel of six patches and their swatches with their sets, and test/audit.py measures the bands in two. That it's given your `--dpi` is proved, and that the file records it is tested.
 
 Checked on every run: that the options, spacings and angles are in range, and, wherever it isn't proved, that no arithmetic overflows.
 

@@ -60,9 +60,10 @@ pub spec fn is_too_coarse(set: [Screen], weights: [Weight], test: Test) -> Bool 
 
 // A beat's bands are per / √(x² + y²) pixels apart, and a pixel is 25,400 / dpi micrometers wide.
 spec fn is_past_limit(sum: Fraction, test: Test) -> Bool {
-  square(sum.per * 25_400) > square(test.limit.units * test.dpi) * (square(sum.x) + square(sum.y))
+  square(sum.per * 25_400) > square(test.limit.units * test.dpi) * sum.norm()
 }
 
+spec fn Fraction.norm(self) -> Int { square(@x) + square(@y) }
 spec fn square(n: Int) -> Int { n * n }
 
 // A set that has passed the test. Only `approve` makes one.
@@ -102,6 +103,9 @@ pub proof fn passing_pair_has_fine_bands(a: Screen, b: Screen, test: Test) {
   gap = square(a.x - b.x) + square(a.y - b.y)
   prove square(sum.x) + square(sum.y) == sum.per * gap
   prove gap > 0
+  prove sum.alias(Shift { x: 0, y: 0 }) == sum
+  if cancels([a, b], difference) { prove square(sum.x) + square(sum.y) >= square(sum.per) }
+  prove not is_past_limit(sum, test)
   scaling_keeps_order(sum.per * square(25_400), square(test.limit.units * test.dpi) * gap, sum.per)
 }
 
@@ -132,10 +136,35 @@ fn beat_of(set: [Screen], weights: [Weight], test: Test) -> Beat? {
     beat.weights == weights and beat.is_too_coarse == is_too_coarse(set, weights, test)
   }
 
-  frequency = frequency_of(set, weights)
+  frequency = frequency_of(set, weights).slowest_alias()
   if frequency.x.is_zero() and frequency.y.is_zero() { return none }
 
   Beat { weights, is_too_coarse: frequency.is_slower_than_limit(test), frequency }
+}
+
+fn Frequency.slowest_alias(self) -> Frequency {
+  proved require @per.value() > 0
+  claim any cycles: Shift { result.value() == @value().alias(cycles) }
+  claim every cycles: Shift { result.value().norm() <= @value().alias(cycles).norm() }
+  claim (result.x.value() == 0) == (@x.value().floor_mod(@per.value()) == 0)
+  claim (result.y.value() == 0) == (@y.value().floor_mod(@per.value()) == 0)
+
+  whole_x = @x.div_rounded(@per, :half_even) else panic("`per` isn't zero")
+  whole_y = @y.div_rounded(@per, :half_even) else panic("`per` isn't zero")
+  slowest = Frequency { x: @x.sub(whole_x.mul(@per)), y: @y.sub(whole_y.mul(@per)), per: @per }
+
+  prove slowest.value() == @value().alias(Shift { x: whole_x.value(), y: whole_y.value() })
+  prove every cycles: Shift { slowest.value().norm() <= @value().alias(cycles).norm() } by {
+    rounding_leaves_least(slowest.x.value(), @per.value(), whole_x.value() - cycles.x)
+    rounding_leaves_least(slowest.y.value(), @per.value(), whole_y.value() - cycles.y)
+  }
+
+  slowest
+}
+
+proof fn rounding_leaves_least(rest: Int, per: Int, whole: Int) {
+  require -per <= 2 * rest <= per
+  claim square(rest) <= square(rest + whole * per)
 }
 
 fn Frequency.is_slower_than_limit(self, test: Test) -> Bool {
@@ -179,8 +208,8 @@ spec fn Frequency.value(self) -> Fraction {
 }
 
 fn Frequency.to_floats(self) -> (F64, F64) {
-  x = @x.divide_to_float(@per) else panic("a frequency is at most a few cycles for each pixel")
-  y = @y.divide_to_float(@per) else panic("a frequency is at most a few cycles for each pixel")
+  x = @x.divide_to_float(@per) else panic("a beat is at most half a cycle for each pixel")
+  y = @y.divide_to_float(@per) else panic("a beat is at most half a cycle for each pixel")
   (x, y)
 }
 

@@ -1,3 +1,5 @@
+import math { tau }
+
 type Short = Int where -12 <= it <= 12
 data ShortStep { x: Short, y: Short } where x != 0 or y != 0
 type Pixels = Int where 1 <= it <= 150
@@ -55,6 +57,10 @@ fn textbook_period(a: ShortStep, b: ShortStep) -> F64 {
 
 test "two inks beat as the textbook says" (a: ShortStep, b: ShortStep, limit: Pixels) {
   set = set_of([(a.x, a.y), (b.x, b.y)])
+
+  // The textbook knows nothing of pixels, which matter to dots this close. The next test has those.
+  if set.any(screen => screen.spacing() < 2.5) { return }
+
   rule = limit_of(Millimeters.units(100 * limit), 2)
   found = survey(set, rule)
   is_same_grid = [(a.x, a.y), (-a.y, a.x), (-a.x, -a.y), (a.y, -a.x)].has((b.x, b.y))
@@ -64,4 +70,43 @@ test "two inks beat as the textbook says" (a: ShortStep, b: ShortStep, limit: Pi
   period = textbook_period(a, b)
   expect (found.near[0].period() - period).abs() < 1e-6
   expect (approve(set, rule) is none) == (period > F64(limit) + 1e-6)
+}
+
+// Returns how many cycles a sum's wave moves on by from the pixel at (0, 0) to the one at (x, y).
+// It only looks at the wave's height and slope there, as a printer would.
+fn advance(set: [Screen], weights: [Weight], x: Int, y: Int) -> F64 {
+  var phase = 0.0
+  for ink, screen in set {
+    along = F64(x * screen.x + y * screen.y) / F64(screen.area())
+    across = F64(y * screen.x - x * screen.y) / F64(screen.area())
+    phase += tau * (F64(weights[ink].along) * along + F64(weights[ink].across) * across)
+  }
+
+  phase.sin().atan2(phase.cos()) / tau
+}
+
+test "each sum beats as its wave does from one pixel to the next" (
+  a: ShortStep,
+  b: ShortStep,
+  limit: Pixels,
+) {
+  set = set_of([(a.x, a.y), (b.x, b.y)])
+  rule = limit_of(Millimeters.units(100 * limit), each(2, 5))
+  found = survey(set, rule)
+  for weights in found.exact {
+    expect advance(set, weights, 1, 0).hypot(advance(set, weights, 0, 1)) < 1e-9
+  }
+
+  for beat in found.near {
+    period = 1.0 / advance(set, beat.weights, 1, 0).hypot(advance(set, beat.weights, 0, 1))
+    expect (beat.period() - period).abs() < 1e-6
+    expect beat.is_too_coarse == (period > F64(limit) + 1e-6)
+  }
+
+  expect (approve(set, rule) is none) == found.near.any(beat => beat.is_too_coarse)
+}
+
+test "frequencies that add up to a whole cycle for each pixel cancel exactly" {
+  found = survey(set_of([(2, 0), (3, 0), (6, 0)]), limit_of(5, 3))
+  expect found.exact.has(sum_of([(1, 0), (1, 0), (1, 0)]))
 }

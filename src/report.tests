@@ -61,6 +61,19 @@ test "sums that cancel exactly have a list of their own" {
     and list.ends_with("\n    red(1,0) + blue(-1,0)\n    red(2,0) + blue(-2,0)\n    and 1 more\n")
 }
 
+test "a set may have no beats at all" {
+  plan = plans.make(Request {
+    inks: ["a:0.2mm:45", "b:0.2mm:45"].map(word => inks.parse(word, 254)),
+    test: beats.Test { dpi: 254, limit: 0.1, order: 2 },
+    tolerance: grids.Tolerance { percent: 30.0, degrees: 0.0 },
+    set_count: 1,
+    grid_count: 9,
+    search_time: 1m,
+  })
+
+  expect write(plan, 2).contains("the slowest 0 of 0 beats, 0 over the limit\n  Cancel exactly: no")
+}
+
 expect length(25_400.0, 254) == "2.54 m"
 expect length(F64.infinity(), 254) == "over 1 km"
 expect signed(-0.01) == "0.0"

@@ -63,12 +63,21 @@ pub fn Sieve.rules_out(self, screen: Screen) -> Bool {
       for sum in @newest[rest] {
         x = sum.x + wave.x
         y = sum.y + wave.y
-        if margin * margin < x * x + y * y < highest * highest { return true }
+        squared = x * x + y * y
+        if highest * highest <= squared <= 0.25 { continue }  // Nearly every sum ends here.
+
+        if margin * margin < slowest_alias_squared(x, y) < highest * highest { return true }
       }
     }
   }
 
   false
+}
+
+// On whole pixels, a whole cycle more or less for each pixel makes no difference. That can only
+// slow a wave of more than half a cycle.
+fn slowest_alias_squared(x: F64, y: F64) -> F64 {
+  (x - x.round()).powi(2) + (y - y.round()).powi(2)
 }
 
 fn wave_of(screen: Screen, weight: Weight) -> Wave {

@@ -41,8 +41,12 @@ test "away from the limit, it agrees with the exact test" (steps: Steps, limit: 
 
 // The tightest limit that a set passes is where a sieve that's too eager, or too lax, shows first.
 fn check_at_slowest_beat(set: [Screen], order: Order) {
-  slowest = beats.survey(set, limit_of(1, order)).near[0].period()
-  micrometers = (100.0 * slowest).to_int() else panic("a period is finite")
+  slowest = beats.survey(set, limit_of(1, order)).near.first() else {
+    expect not is_ruled_out(set, limit_of(1, order))  // Every sum cancels, so any limit is met.
+    return
+  }
+
+  micrometers = (100.0 * slowest.period()).to_int() else panic("a period is finite")
   expect not is_ruled_out(set, limit_of(micrometers + 1, order))
   expect is_ruled_out(set, limit_of(micrometers - 1, order))
 }
@@ -70,4 +74,10 @@ test "so it does when the slowest beat takes the whole order" {
 test "so it does for three inks" {
   set = [Screen { x: 13, y: 4 }, Screen { x: 3, y: 14 }, Screen { x: 9, y: 10 }]
   check_at_slowest_beat(set, each(2..=sums.max_order))
+}
+
+test "so it does when the slowest beat is against the printer's pixels" {
+  check_at_slowest_beat([Screen { x: 4, y: 1 }, Screen { x: 1, y: 4 }], 4)
+  check_at_slowest_beat([Screen { x: 2, y: 1 }, Screen { x: 2, y: 2 }, Screen { x: 3, y: 0 }], 3)
+  check_at_slowest_beat([Screen { x: 1, y: 1 }, Screen { x: 1, y: 1 }], 2)
 }

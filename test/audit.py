@@ -46,6 +46,11 @@ def is_smallest(cell, screens):
     return True
 
 
+def on_pixels(cycles):
+    """Leaves out the whole cycles for each pixel, which a printer can't show."""
+    return cycles - round(cycles)
+
+
 def squared_frequencies(screens, order):
     """Adds up each handful of the screens' frequencies, and squares each distinct sum's length."""
     waves = []
@@ -59,7 +64,7 @@ def squared_frequencies(screens, order):
             inks, xs, ys = zip(*terms)
             undoes_itself = any((ink, -x, -y) in terms for ink, x, y in terms)
             if len(set(inks)) > 1 and not undoes_itself:
-                yield sum(xs) ** 2 + sum(ys) ** 2
+                yield on_pixels(sum(xs)) ** 2 + on_pixels(sum(ys)) ** 2
 
 
 def sum_in(line, screens):
@@ -72,7 +77,7 @@ def sum_in(line, screens):
         x += Fraction(along * a - across * b, a * a + b * b)
         y += Fraction(along * b + across * a, a * a + b * b)
 
-    return x, y
+    return on_pixels(x), on_pixels(y)
 
 
 def check_named_sums(section, dpi, lowest):
@@ -242,5 +247,6 @@ check_report(600, "2.822", 3, [(45, 15), (45, 75), (45, 0), (45, 45)])
 check_report(1200, "3.5", 4, [(55, 22.5), (50, 52.5), (45, -7.5)])
 check_report(1440, "2", 2, [(40, 100), (42, 200), (35, -35)])
 check_report(600, "2.2", 6, [(45, 15), (50, 50)])
+check_report(300, "5", 4, [(100, 18), (25, 0), (30, 45)])
 check_image()
 check_fine_image()
