@@ -144,3 +144,11 @@ test "an ink's color is the given one, or its name's, or a spare one that shows 
   expect colors_of(words.map(word => inks.parse(word, 254)))
     == [colors.rgb(255, 0, 0), colors.rgb(0, 128, 128), spare_colors[2], spare_colors[3]]
 }
+
+test "a color that's partly or wholly transparent isn't drawn at full strength" {
+  picture = draw(plan_for(["transparent:0.5mm:0", "b:0.5mm:45:#ff000033"], 9, 1))
+
+  // Each swatch has a dot at its top left.
+  expect picture.color_at(8, 226) == spare_colors[0]
+  expect picture.color_at(108, 226) == colors.rgb(255, 204, 204)
+}
