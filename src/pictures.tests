@@ -20,3 +20,17 @@ test "a PNG file has the size, the resolution and the rows" {
   expect gzip.decompress(file[62..file.size - 16], format: :zlib)
     == [0, 255, 255, 255, 1, 2, 3, 0, 255, 255, 255, 255, 255, 255]
 }
+
+// Returns how much of a channel's light an ink holds back, from 0 to 1.
+fn share_absorbed(channel: u8, alpha: u8) -> F64 {
+  (1.0 - F64(channel) / 255.0) * F64(alpha) / 255.0
+}
+
+test "an ink darkens the paper in proportion to its opacity" (r: u8, g: u8, b: u8, alpha: u8) {
+  var picture = Picture(1, 1)
+  picture.overprint(0, 0, colors.rgb(r, g, b).with_alpha(alpha))
+  seen = picture.color_at(0, 0)
+  for (given, drawn) in [(r, seen.red()), (g, seen.green()), (b, seen.blue())] {
+    expect (F64(drawn) - 255.0 * (1.0 - share_absorbed(given, alpha))).abs() < 1.0
+  }
+}
