@@ -25,4 +25,4 @@
 - The nearest set is judged even if the search has no time. The search time doesn't cover finding each ink's grids, the report or the image.
 - If no set passes, the report and the image still show the rejected one. If an ink has no grid within the tolerances, there's only a message.
 - The proof shows round dots at a tint of about 40%, in transparent inks on white. A patch is from 200 to 2,000 pixels wide.
-- An ink with no color takes the one that its name means, or a spare one if the name means none or one that's too pale to see.
+- An ink with no color takes the one that its name means, or a spare one if the name means none or one that's too pale to see. A color that's partly transparent is drawn that much fainter.

@@ -1,5 +1,6 @@
 // A picture in memory, and its PNG file.
 
+import arrays
 import colors { Color }
 import crc
 import gzip
@@ -17,9 +18,16 @@ pub fn Picture.new(width: Extent, height: Extent) -> Picture {
 // Prints a transparent ink over one pixel, so it only ever gets darker.
 pub fn Picture.overprint(edit self, column: Int, row: Int, ink: Color) {
   at = @offset(column, row)
-  for channel, passed in [ink.red(), ink.green(), ink.blue()] {
+  for channel, passed in light_through(ink) {
     @bytes[at + channel] = u8(Int(@bytes[at + channel]) * passed / 255)
   }
+}
+
+// Returns how much red, green and blue an ink lets through, which is how it looks on white.
+pub fn light_through(ink: Color) -> [u8; 3] {
+  arrays.map([ink.red(), ink.green(), ink.blue()], channel => {
+    u8(255 - (255 - Int(channel)) * ink.alpha() / 255)
+  })
 }
 
 pub fn Picture.color_at(self, column: Int, row: Int) -> Color {

@@ -146,5 +146,5 @@ fn color_named(name: Str) -> Color? {
     else => try colors.parse(name)
   }
 
-  if min(color.red(), min(color.green(), color.blue())) > 200 { none } else { color }
+  if pictures.light_through(color).all(passed => passed > 200) { none } else { color }
 }
