@@ -67,6 +67,7 @@ test "a bad request exits with 2, and says what's wrong" with scenarios {
     ("--dpi 600 a:45lpi:0", "at least two inks"),
     ("--dpi 600 a:45lpi:0 b:45:30", "b:45:30: the spacing has to be"),
     ("--dpi 600 a:45lpi:0 a:45lpi:30", "two inks are named a"),
+    ("--dpi 600 a:300lpi:15 a:45lpi:30", "two inks are named a"),
     ("--dpi 600 a:45lpi:0 b:45lpi:30 --limit 0", "--limit: has to be above 0"),
     ("--dpi 600 a:45lpi:0 b:45lpi:30 --order 1", "--order"),
     ("--dpi 600 a:45lpi:0 b:45lpi:30 --angle-tolerance 45", "below 45"),
