@@ -45,10 +45,31 @@ spec fn Request.leaves_out_grids(self, ink: Ink) -> Bool {
   grids.nearby(ink, @tolerance, @grid_count).has_more
 }
 
+spec fn have_distinct_names(wanted: [Ink]) -> Bool {
+  every at, ink in wanted {
+    every earlier in wanted[..at] { earlier.name != ink.name }
+  }
+}
+
+spec fn Request.has_grid_for(self, ink: Ink) -> Bool {
+  grids.nearby(ink, @tolerance, @grid_count).grids.size > 0
+}
+
 pub type Refusal = repeated_name(Text) | too_many_sums | no_grid(name: Text)
 
 pub fn make(request: Request) -> Plan {
   claim if succeeds { identical(result.request, request) }
+
+  // A request is only refused for cause, and a mistake in it is reported before a lack of grids.
+  claim if sums.are_too_many(request.inks.size, request.test.order) {
+    fails Refusal.too_many_sums
+  } else if not have_distinct_names(request.inks) {
+    fails Refusal.repeated_name(_)
+  } else if request.inks.any(ink => not request.has_grid_for(ink)) {
+    fails Refusal.no_grid(_)
+  } else {
+    succeeds
+  }
 
   // The plan has every set that the search kept, and knows if the search stopped early.
   claim if succeeds {
