@@ -79,16 +79,16 @@ pub fn make(request: Request) -> Plan {
   }
 
   if sums.are_too_many(request.inks.size, request.test.order) { fail Refusal.too_many_sums }
+  if first_repeated_name(request.inks) is some(name) { fail Refusal.repeated_name(name) }
 
-  var names = Set<Text>(), choices = List<Choices>(), has_untried_grids = false
+  var choices = List<Choices>(), has_untried_grids = false
   for at, ink in request.inks {
     invariant has_untried_grids == request.inks[..at].any(done => request.leaves_out_grids(done))
+    invariant every done in request.inks[..at] { request.has_grid_for(done) }
     invariant choices.size == at
     invariant every done, options in choices {
       every grid in options { request.tolerance.allows(request.inks[done], grid.screen) }
     }
-
-    if not names.add(ink.name) { fail Refusal.repeated_name(ink.name) }
 
     nearby = grids.nearby(ink, request.tolerance, request.grid_count)
     if nearby.has_more { has_untried_grids = true }
@@ -104,6 +104,18 @@ pub fn make(request: Request) -> Plan {
     has_untried_grids,
     is_cut_short: outcome.is_cut_short,
   }
+}
+
+fn first_repeated_name(wanted: [Ink]) -> Str? {
+  claim (result is none) == have_distinct_names(wanted)
+
+  for at, ink in wanted {
+    invariant have_distinct_names(wanted[..at])
+
+    if wanted[..at].any(earlier => earlier.name == ink.name) { return ink.name }
+  }
+
+  none
 }
 
 pub fn widest_spacing(wanted: [Ink]) -> F64 {
