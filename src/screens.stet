@@ -21,7 +21,11 @@ pub fn Screen.area(self) -> Int {
 }
 
 // Returns the distance between neighboring dots, in pixels.
-pub fn Screen.spacing(self) -> F64 { F64(@area()).sqrt() }
+pub fn Screen.spacing(self) -> F64 {
+  claim result > 0.0 and (result * result - F64(@x * @x + @y * @y)).abs() <= 1e-6
+
+  F64(@area()).sqrt()
+}
 
 // Whether (x, y) is a whole number of steps along the grid and a whole number across it.
 pub spec fn Screen.has_dot_at(self, x: Int, y: Int) -> Bool {

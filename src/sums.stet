@@ -14,7 +14,12 @@ pub type Count = Int where -max_order <= it <= max_order
 // How many times a sum counts a screen's frequency along its step, and the one across it.
 pub data Weight { along: Count, across: Count }
 
-pub fn Weight.order(self) -> Size { @along.abs() + @across.abs() }
+pub fn Weight.order(self) -> Size {
+  // The claims about which sums are tested all count by this, so a slip here would change them too.
+  claim result == max(@along, -@along) + max(@across, -@across)
+
+  @along.abs() + @across.abs()
+}
 
 pub fn order_of(weights: [Weight]) -> Int { weights.sum(weight => weight.order()) }
 
