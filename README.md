@@ -60,8 +60,9 @@ Proved, for every input on which the code gives an answer:
 - **No coarse bands.** A set passes the test exactly when no sum of two inks or more, up to `--order`, makes bands further apart than `--limit` on the printer's pixels. No such sum is skipped, and nothing is rounded. Only sets that pass are recommended, and a rejected set does fail.
 - **Exact or near.** A sum is classed as cancelling exactly only if it's zero or whole cycles for each pixel, and as nearly cancelling only if it isn't.
 - **Your inks, your tolerances.** A recommended or rejected set has one screen for each ink, in your order, and each screen passed the tolerance check for its own ink. That check is in floats. It's proved to keep a spacing within your tolerance, give or take a millionth of a pixel. That it measures angles correctly is only tested.
+- **No needless refusal.** Once a request has been read, it's refused only for too many sums, a repeated name or an ink for which no grid was found, in that order. Counting the sums and finding the grids are only tested.
 
-These proofs stop at the sets, cells and beats that the report and the image are made from. They start at the request, which is proved to hold the options that you gave, and your inks as they were read. That `main` hands that request on, and shows what comes back, is only tested.
+These proofs stop at the sets, cells and beats that the report and the image are made from. They start at the request, which is proved to hold the options that you gave, and your inks as they were read. It's proved that the plan is made from that request, and that the report and the image are made from that plan. That they're then printed and saved is only tested.
 
 Only tested:
 - **That you get the nearest sets that pass.** Finding each ink's grids, and the search, are compared with trying everything on small cases, at every order. So is the search's shortcut, with the limit right at a set's slowest beat. It's proved that if any ink had grids left out, or the search stopped early, the plan that the report is written from says so. Noticing those, and printing the warnings, is tested.

@@ -53,6 +53,17 @@ fn main() -> u8 {
 }
 
 fn run(options: Options) -> u8 {
+  // The report and the image show the plan that was made for these options, and no other.
+  claim before plans.make(given) {
+    last request_of(options) returned made and identical(given, made)
+  }
+
+  claim before report.write(written, _) {
+    last plans.make returned made and identical(written, made)
+  }
+
+  claim before sheet.draw(drawn) { last plans.make returned made and identical(drawn, made) }
+
   // At any other resolution, the proof would print at the wrong size.
   claim before pictures.Picture.png(_, dpi) { dpi == options.dpi }
 
