@@ -34,6 +34,10 @@ test "the tint is about 40%" {
   expect 3900 <= inked <= 4000
 }
 
+test "a pixel that's exactly on a dot's rim gets ink" {
+  expect picture(Screen { x: 4, y: 0 }, 4, 4) == ["##.#", "....", "##.#", "##.#"]
+}
+
 test "the widest screen has paper between its dots" {
   screen = Screen { x: max_step, y: max_step }
   expect screen.is_inked(max_step, max_step) and not screen.is_inked(0, max_step)

@@ -37,3 +37,9 @@ test "only a high order with many inks is too much" {
   expect not are_too_many(4, 8) and not are_too_many(8, 6) and not are_too_many(12, 4)
   expect are_too_many(8, 7) and are_too_many(12, 5) and are_too_many(1_000_000, 2)
 }
+
+test "the cap is 20 million weights" {
+  // At order 2, n inks have 1 + 4n + 8n² sums, with n weights in each.
+  expect not are_too_many(135, 2)  // 19,756,035
+  expect are_too_many(136, 2)      // 20,197,768
+}
