@@ -3,7 +3,7 @@
 
 pub const max_order = 8
 
-// The most weights that `tested` should be asked to list, which take several hundred megabytes.
+// The most weights that `tested` should be asked to list, which take up to about a gigabyte.
 const max_weights = 20_000_000
 
 // How many frequencies a sum may add up. Two inks beat at order 2, and three inks at order 3.
