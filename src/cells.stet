@@ -45,7 +45,6 @@ pub fn common_cell(set: [Screen]) -> Cell {
       if is_shared_dot(set[..at + 1], shift) { side.value().times(factor.value()).divides(shift) }
     } by {
       shifts.quotient_restores(side.value(), shift)
-      prove factor.value().divides(shift.over(side.value()))
 
       // The shift is the side times a multiple of the factor, so their product divides it.
       shifts.product_divides(side.value(), factor.value(), shift)

@@ -110,8 +110,6 @@ fn first_repeated_name(wanted: [Ink]) -> Str? {
   claim (result is none) == have_distinct_names(wanted)
 
   for at, ink in wanted {
-    invariant have_distinct_names(wanted[..at])
-
     if wanted[..at].any(earlier => earlier.name == ink.name) { return ink.name }
   }
 

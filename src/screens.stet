@@ -104,6 +104,8 @@ pub proof fn repeats_only_at_dots(screen: Screen, shift: Shift) {
   decreases max(screen.area() * screen.area() - screen.offset(shift).norm(), 0)
 
   origin = Shift { x: 0, y: 0 }
+
+  // The origin is inked, so the shift ends inside a dot.
   prove screen.has_ink_at(origin.x + shift.x, origin.y + shift.y)
     == screen.has_ink_at(origin.x, origin.y)
   if screen.offset(shift).is_zero() { return }

@@ -131,6 +131,8 @@ proof fn level_multiple_is_no_shorter(side: Shift, multiples: Shift, width: Int,
 
   quotient = level.over(side)
   count = quotient.x * multiples.x - quotient.y * multiples.y
+
+  // Both sides are `count` times the side's norm.
   prove level.x * side.dot(multiples) == count * width * side.dot(multiples)
 
   // So every level multiple is a whole number of widths.

@@ -34,6 +34,8 @@ proof fn diagonal_repeats(screen: Screen, shift: Shift, pixel: Shift) {
 
   turned = Shift { x: pixel.y + shift.y, y: -pixel.x - shift.x }
   quarter_turn_keeps_ink(screen, turned.x, turned.y)
+
+  // Shifting the turned pixel, and turning it back, shifts it along the square's other side.
   quarter_turn_keeps_ink(screen, turned.x + shift.x, turned.y + shift.y)
 }
 
