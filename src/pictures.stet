@@ -1,6 +1,5 @@
 // A picture in memory, and its PNG file.
 
-import arrays
 import colors { Color }
 import crc
 import gzip
@@ -25,10 +24,11 @@ pub fn Picture.overprint(edit self, column: Int, row: Int, ink: Color) {
 
 // Returns how much red, green and blue an ink lets through, which is how it looks on white.
 pub fn light_through(ink: Color) -> [u8; 3] {
-  arrays.map([ink.red(), ink.green(), ink.blue()], channel => {
-    u8(255 - (255 - Int(channel)) * ink.alpha() / 255)
-  })
+  alpha = ink.alpha()
+  [faded(ink.red(), alpha), faded(ink.green(), alpha), faded(ink.blue(), alpha)]
 }
+
+fn faded(channel: u8, alpha: u8) -> u8 { u8(255 - (255 - Int(channel)) * alpha / 255) }
 
 pub fn Picture.color_at(self, column: Int, row: Int) -> Color {
   at = @offset(column, row)
