@@ -4,6 +4,8 @@ import colors { Color }
 import crc
 import gzip
 
+pub const png_signature: [u8; 8] = [0x89, 'P', 'N', 'G', '\r', '\n', 0x1a, '\n']
+
 pub type Extent = Int where 1 <= it <= 0x7fff_ffff  // This is PNG's own limit.
 
 // `bytes` has red, green and blue for each pixel, a row at a time from the top.
@@ -43,7 +45,7 @@ fn Picture.offset(self, column: Int, row: Int) -> Int {
 
 // The file records `dpi`, so that it prints at its true size, unless that's more than PNG can hold.
 pub fn Picture.png(self, dpi: Int) -> List<u8> {
-  var file: List<u8> = [0x89, 'P', 'N', 'G', '\r', '\n', 0x1a, '\n']
+  var file = copy png_signature[..]
   eight_bit_rgb: [u8; 5] = [8, 2, 0, 0, 0]
   add_chunk(edit file, "IHDR", concat([
     u32(@width).be_bytes(),
