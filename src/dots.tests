@@ -1,21 +1,11 @@
+import ./helpers { drawing }
+
 type Short = Int where -9 <= it <= 9
 data Step { x: Short, y: Short } where x != 0 or y != 0
 
-fn picture(dot: Dot, tone: Tone, width: Int, height: Int) -> Text {
-  List
-    .filled_by(height, row => {
-      var line = ""
-      for x in 0..width {
-        line.push(if dot.inks(x, -row, tone) { '#' } else { '.' })
-      }
-
-      line
-    })
-    .join("\n")
-}
-
 test "on (3, 1), half tone makes five-pixel plus signs" {
-  expect picture(Dot(Screen { x: 3, y: 1 }), Tone { ink: 1, solid: 2 }, 10, 5) == """
+  dot = Dot(Screen { x: 3, y: 1 })
+  expect drawing(10, 5, (column, row) => dot.inks(column, -row, Tone { ink: 1, solid: 2 })) == """
     ##.#...#.#
     #...#.###.
     .#.###.#..

@@ -7,3 +7,16 @@ pub fn tones_of(separation: Separation) -> List<Text> {
     tones.map(tone => "{tone.ink}/{tone.solid}").join(" ")
   })
 }
+
+// Returns a line for each row, with # for a black pixel.
+pub fn drawing(width: Int, height: Int, is_black: fn(Int, Int) -> Bool) -> Text {
+  var text = ""
+  for row in 0..height {
+    if row > 0 { text.push('\n') }
+    for column in 0..width {
+      text.push(if is_black(column, row) { '#' } else { '.' })
+    }
+  }
+
+  text
+}
