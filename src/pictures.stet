@@ -43,15 +43,32 @@ fn Picture.offset(self, column: Int, row: Int) -> Int {
   3 * (row * @width + column)
 }
 
-// The file records `dpi`, so that it prints at its true size, unless that's more than PNG can hold.
 pub fn Picture.png(self, dpi: Int) -> List<u8> {
+  var lines = List<u8>()
+  for row in @bytes.chunks(3 * @width) {
+    lines.push(0)  // The row isn't filtered.
+    lines.extend(row)
+  }
+
+  png_file(@width, @height, :rgb, dpi, gzip.compress(lines, format: :zlib))
+}
+
+pub table PixelKind | depth: u8 | color_type: u8 {
+  rgb               | 8         | 2
+  black_and_white   | 1         | 0
+}
+
+// The file records `dpi`, so that it prints at its true size, unless that's more than PNG can hold.
+pub fn png_file(
+  width: Extent,
+  height: Extent,
+  kind: PixelKind,
+  dpi: Int,
+  packed_lines: [u8],
+) -> List<u8> {
   var file = copy png_signature[..]
-  eight_bit_rgb: [u8; 5] = [8, 2, 0, 0, 0]
-  add_chunk(edit file, "IHDR", concat([
-    u32(@width).be_bytes(),
-    u32(@height).be_bytes(),
-    eight_bit_rgb,
-  ]))
+  format: [u8; 5] = [kind.depth, kind.color_type, 0, 0, 0]
+  add_chunk(edit file, "IHDR", concat([u32(width).be_bytes(), u32(height).be_bytes(), format]))
 
   if (F64(dpi) / 0.0254).round().to_int(low: 1, high: 0x7fff_ffff) is some(per_meter) {
     density = u32(per_meter).be_bytes()
@@ -59,13 +76,7 @@ pub fn Picture.png(self, dpi: Int) -> List<u8> {
     add_chunk(edit file, "pHYs", concat([density, density, in_meters]))
   }
 
-  var lines = List<u8>()
-  for row in @bytes.chunks(3 * @width) {
-    lines.push(0)  // The row isn't filtered.
-    lines.extend(row)
-  }
-
-  add_chunk(edit file, "IDAT", gzip.compress(lines, format: :zlib))
+  add_chunk(edit file, "IDAT", packed_lines)
   add_chunk(edit file, "IEND", [])
   file
 }
