@@ -2,8 +2,10 @@ import cli
 import io
 import system
 import ./beats { Millimeters }
+import ./films { Film }
 import ./grids
 import ./inks
+import ./jobs { Job }
 import ./pictures
 import ./plans { Plan, Request }
 import ./report
@@ -12,12 +14,13 @@ import ./sheet
 import ./sums
 
 // Chooses whole-number dot grids for several inks, and tests their overlap for bands.
+// Given the inks' separations, it also screens them into films.
 // An INK is NAME:SPACING:ANGLE or NAME:SPACING:ANGLE:COLOR. For example:
 //   halftone --dpi 600 cyan:45lpi:15 black:45lpi:45 ochre:0.6mm:75:#cc7722
 data Options {
   inks: List<Text>,
   dpi: beats.Dpi,  // the printer's resolution
-  limit: Limit?,  // how far apart bands may be (default: 5 times the widest dot spacing)
+  limit: Length?,  // how far apart bands may be (default: 5 times the widest dot spacing)
   order: sums.Order = 3,  // how many frequencies a tested sum may have
   spacing_tolerance: grids.SpacingTolerance = 10.0,  // how much a spacing may change
   angle_tolerance: grids.AngleTolerance = 5.0,  // how much an angle may change
@@ -26,16 +29,29 @@ data Options {
   grids: search.Count = 2000,  // how many of each ink's nearest grids to try
   search_time: Duration = 30s,  // when to settle for the best sets so far
   proof: cli.File?,  // where to save the proof image (default: halftone-proof.png)
-} where inks.size >= 2, "give at least two inks, as in cyan:45lpi:15 black:45lpi:45"
+  separations: List<Text> = [],  // an ink's gray PGM or PNG picture, to make a film of
+  width: Length? = none,  // how wide the picture is on the films
+  set_number: search.Count? = none,  // which recommended set the films use (default: 1)
+  films: cli.File?,  // where to save the films (default: here)
+}
+  where inks.size >= 2, "give at least two inks, as in cyan:45lpi:15 black:45lpi:45",
+    separations.size == 0 or width is not none, "--separation needs --width",
+    separations.size > 0 or width is none, "--width needs a --separation",
+    separations.size > 0 or set_number is none, "--use needs a --separation",
+    separations.size > 0 or films is none, "--films needs a --separation"
 
 Options is cli.Cli {
   inks as "INK",
   limit as "--limit MM",
   spacing_tolerance as "--spacing-tolerance PERCENT",
-  angle_tolerance as "--angle-tolerance DEGREES"
+  angle_tolerance as "--angle-tolerance DEGREES",
+  separations as "--separation INK:FILE",
+  width as "--width MM",
+  set_number as "--use N",
+  films as "--films FOLDER"
 }
 
-type Limit = Millimeters where it > 0, "has to be above 0"
+type Length = Millimeters where it > 0, "has to be above 0"
 
 table Trouble | exit_code: u8 {
   no_set      | 1
@@ -68,7 +84,16 @@ fn run(options: Options) -> u8 {
   claim before pictures.Picture.png(_, dpi) { dpi == options.dpi }
 
   request = request_of(options)
-  plan = plans.make(request) catch refusal { fail failure_of(refusal) }
+  job = job_of(options, request.inks)
+  plan = plans.make(request) catch refusal {
+    failure = failure_of(refusal)
+    fail if job is not none and failure.trouble is :no_set {
+      no_films(failure.message)
+    } else {
+      failure
+    }
+  }
+
   print(report.write(plan, options.beats))
 
   path: Path = if options.proof is some(file) { file.path() } else { "halftone-proof.png" }
@@ -77,7 +102,61 @@ fn run(options: Options) -> u8 {
   }
 
   print("\nThe proof image is in {path}.\n")
+  if job is some(wanted) { save_films(wanted, plan, options) }
   if plan.recommended.is_empty() { Trouble.no_set.exit_code } else { 0 }
+}
+
+// Returns none if the user gave no separations.
+fn job_of(options: Options, wanted: [inks.Ink]) -> Job? {
+  jobs.load(options.separations, wanted, try options.width, options.dpi) catch mistake {
+    fail Failure { trouble: :bad_request, message: mistake.message }
+  }
+}
+
+fn save_films(job: Job, plan: Plan, options: Options) {
+  number = options.set_number else 1
+  chosen =
+    plan.recommended.get(number - 1) else fail no_films("there's no recommended SET {number}")
+  make_film_folder(options) catch e {
+    fail Failure { trouble: :not_written, message: "can't make the folder for the films: {e}" }
+  }
+
+  for source in job.sources {
+    name = plan.request.inks[source.ink].name
+    film =
+      Film(job.layout, source.separation, chosen.approved.set[source.ink], source.ink + 1, name)
+    io.save(film_path(options, source), film.png()) catch e {
+      fail Failure { trouble: :not_written, message: "can't save the film for {name}: {e}" }
+    }
+
+    size = "{film.layout.film_width()} by {film.layout.film_height()} px"
+    print(
+      "The film for {name}, from SET {number}, is in {film_path_text(options, source)}: {size}.\n"
+    )
+  }
+}
+
+fn no_films(reason: Str) -> Failure {
+  Failure { trouble: :no_set, message: "no films were made, since {reason}" }
+}
+
+fn make_film_folder(options: Options) {
+  if options.films is some(folder) { io.make_folders(folder.path()) }
+}
+
+fn film_path(options: Options, source: jobs.Source) -> Path {
+  number = source.ink + 1
+  if options.films is some(folder) {
+    "{folder.path()}/film-{number}.png"
+  } else {
+    "film-{number}.png"
+  }
+}
+
+// The Path itself would print with a ./ or a second slash that the user didn't write.
+fn film_path_text(options: Options, source: jobs.Source) -> Text {
+  folder = if options.films is some(given) { "{given.text().trim_suffix("/")}/" } else { "" }
+  "{folder}film-{source.ink + 1}.png"
 }
 
 fn print(text: Str) {
