@@ -5,3 +5,5 @@ limits src/main.stet
   // A separation's path is only a part of its argument, so `args` wouldn't cover it.
   may read anything
   may edit $--proof, halftone-proof.png, $--films, film-*.png
+  only src/places may use system.any_path
+  only src/jobs may use src/places.stet

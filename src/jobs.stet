@@ -1,11 +1,11 @@
 // Reads the separations that the user wants films of, and checks that they belong together.
 
 import io
-import system
 import ./beats { Dpi, Millimeters }
 import ./inks { Ink }
 import ./layouts { Layout }
 import ./pgm
+import ./places
 import ./png_reader
 import ./separations { Separation }
 
@@ -62,8 +62,7 @@ fn files_by_ink(words: [Text], wanted: [Ink]) -> List<(Int, Text)> {
 }
 
 fn read_separation(file: Str) -> Separation {
-  // The user chose this path, but std/cli can't make a Path from just a part of an argument.
-  bytes = io.read(system.any_path(file)) catch e {
+  bytes = io.read(places.path_of(file)) catch e {
     fail Mistake { message: "can't read the separation {e.unquoted()}" }
   }
 
@@ -74,4 +73,24 @@ fn read_separation(file: Str) -> Separation {
 
 fn size_text(source: Source) -> Text {
   "{source.file} is {source.separation.shape.width} by {source.separation.shape.height} px"
+}
+
+// Refuses outputs that would replace a separation, or each other.
+pub fn Job.check_outputs(self, outputs: [Text]) {
+  for at, output in outputs {
+    for source in @sources { check_apart(output, source.file, "the separation") }
+    for earlier in outputs[..at] { check_apart(output, earlier, "another output,") }
+  }
+}
+
+fn check_apart(output: Str, other: Str, role: Str) {
+  is_same = places.are_same(output, other) catch e {
+    fail Mistake { message: "can't tell where {output} would be saved: {e}" }
+  }
+
+  if is_same {
+    fail Mistake {
+      message: "saving {output} would replace {role} {other}: change --films or --proof",
+    }
+  }
 }

@@ -84,7 +84,10 @@ fn run(options: Options) -> u8 {
   claim before pictures.Picture.png(_, dpi) { dpi == options.dpi }
 
   request = request_of(options)
-  job = job_of(options, request.inks)
+  job = job_of(options, request.inks) catch mistake {
+    fail Failure { trouble: :bad_request, message: mistake.message }
+  }
+
   plan = plans.make(request) catch refusal {
     failure = failure_of(refusal)
     fail if job is not none and failure.trouble is :no_set {
@@ -96,7 +99,7 @@ fn run(options: Options) -> u8 {
 
   print(report.write(plan, options.beats))
 
-  path: Path = if options.proof is some(file) { file.path() } else { "halftone-proof.png" }
+  path = proof_path(options)
   io.save(path, sheet.draw(plan).png(options.dpi)) catch e {
     fail Failure { trouble: :not_written, message: "can't save the proof image: {e}" }
   }
@@ -108,9 +111,10 @@ fn run(options: Options) -> u8 {
 
 // Returns none if the user gave no separations.
 fn job_of(options: Options, wanted: [inks.Ink]) -> Job? {
-  jobs.load(options.separations, wanted, try options.width, options.dpi) catch mistake {
-    fail Failure { trouble: :bad_request, message: mistake.message }
-  }
+  job = jobs.load(options.separations, wanted, try options.width, options.dpi)
+  film_paths = job.sources.map(source => film_path_text(options, source))
+  job.check_outputs([proof_path(options).display()] + film_paths)
+  job
 }
 
 fn save_films(job: Job, plan: Plan, options: Options) {
@@ -142,6 +146,10 @@ fn no_films(reason: Str) -> Failure {
 
 fn make_film_folder(options: Options) {
   if options.films is some(folder) { io.make_folders(folder.path()) }
+}
+
+fn proof_path(options: Options) -> Path {
+  if options.proof is some(file) { file.path() } else { "halftone-proof.png" }
 }
 
 fn film_path(options: Options, source: jobs.Source) -> Path {

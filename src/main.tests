@@ -335,3 +335,29 @@ test "if a film can't be saved, it lists just those that were, and exits with 3"
     expect result.stdout.starts_with(duo_report) and result.stdout.count("The film for") == saved
   })
 }
+
+test "no film or proof may replace a separation, or each other" with scenarios {
+  (file, arguments, message) = each(
+    ("art/film-1.png", "--films art --separation teal:./art/../art/film-1.png", "film-1.png"),
+    ("film-2.png", "--separation teal:film-2.png --separation black:b.pgm", "film-2.png"),
+    ("halftone-proof.png", "--separation teal:./halftone-proof.png", "halftone-proof.png"),
+    ("t.pgm", "--proof /here/t.pgm --separation teal:t.pgm", "t.pgm"),
+    ("t.pgm", "--films out --proof out/./film-1.png --separation teal:t.pgm", "out/film-1.png"),
+  )
+
+  with_separations(() => {
+    write_file(file, ramp)
+    result = run_command("--width 25.4 {arguments} {duo}")
+    expect result.exit_code == 2 and result.stdout == ""
+    expect result.stderr.contains("would replace") and result.stderr.contains(message)
+    expect read_file_bytes(file) == ramp.bytes and read_file_bytes("out/film-1.png") is none
+  })
+}
+
+test "a separation may have the name of a film that isn't being made" with scenarios {
+  with_tool(() => {
+    write_file("film-2.png", ramp)
+    expect run_command("--width 5 --separation teal:film-2.png {duo}").exit_code == 0
+    expect read_file_bytes("film-2.png") == ramp.bytes
+  })
+}
