@@ -51,6 +51,8 @@ Options is cli.Cli {
   films as "--films FOLDER"
 }
 
+fn Options.chosen_set(self) -> search.Count { @set_number else 1 }
+
 type Length = Millimeters where it > 0, "has to be above 0"
 
 table Trouble | exit_code: u8 {
@@ -99,6 +101,11 @@ fn run(options: Options) -> u8 {
 
   print(report.write(plan, options.beats))
 
+  // The proof may go in the films' folder. If that can't be made, `save_films` will say so.
+  if job is not none and options.chosen_set() <= plan.recommended.size {
+    make_film_folder(options) catch _ {}
+  }
+
   path = proof_path(options)
   io.save(path, sheet.draw(plan).png(options.dpi)) catch e {
     fail Failure { trouble: :not_written, message: "can't save the proof image: {e}" }
@@ -118,7 +125,7 @@ fn job_of(options: Options, wanted: [inks.Ink]) -> Job? {
 }
 
 fn save_films(job: Job, plan: Plan, options: Options) {
-  number = options.set_number else 1
+  number = options.chosen_set()
   chosen =
     plan.recommended.get(number - 1) else fail no_films("there's no recommended SET {number}")
   make_film_folder(options) catch e {

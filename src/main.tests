@@ -361,3 +361,13 @@ test "a separation may have the name of a film that isn't being made" with scena
     expect read_file_bytes("film-2.png") == ramp.bytes
   })
 }
+
+test "the proof may go in the films' new folder, which is only made if there are films"
+    with scenarios {
+  request = "--width 5 --films new/out --proof new/out/proof.png --separation teal:t.pgm {duo}"
+  with_separations(() => {
+    expect run_command("{request} --use 3").stderr.contains("can't save the proof image")
+    expect run_command(request).exit_code == 0
+    expect read_file_bytes("new/out/proof.png") is not none
+  })
+}
