@@ -38,13 +38,19 @@ pub fn decode(file: [u8]) -> Separation {
   }
 
   size = header.shape.height * header.line_size()
-  var lines = gzip.decompress(packed, max_output: size, format: :zlib) catch _ {
-    fail Problem.damaged
-  }
+  lines = gzip.decompress(packed, max_output: size, format: :zlib) catch _ { fail Problem.damaged }
 
   if lines.size != size { fail Problem.damaged }
-  unfilter(edit lines, header)
-  Separation(header.shape, header.format, gray_pixels(lines, header, clear_color))
+
+  var bytes = List<u8>(), above = List.filled(header.line_size() - 1, u8(0))
+  for line in lines.chunks(header.line_size()) {
+    var row = copy line[1..]
+    unfilter(edit row, line[0], above, header.pixel_size())
+    add_grays(edit bytes, row, header, clear_color)
+    above = row
+  }
+
+  Separation(header.shape, header.format, bytes)
 }
 
 fn next_chunk(edit rest: cursor.Cursor) -> Chunk {
@@ -90,28 +96,24 @@ fn clear_color_of(body: [u8], header: Header) -> List<u8> {
 }
 
 // Each byte is stored as its difference from a guess, which is made from the pixels before it.
-fn unfilter(edit lines: [u8], header: Header) {
-  pixel_size = header.pixel_size()
-  line_size = header.line_size()
-  for row in 0..header.shape.height {
-    start = row * line_size
-    filter = lines[start]
-    for at in start + 1..start + line_size {
-      has_left = at > start + pixel_size
-      left = if has_left { lines[at - pixel_size] } else { 0 }
-      above = if row > 0 { lines[at - line_size] } else { 0 }
-      corner = if has_left and row > 0 { lines[at - line_size - pixel_size] } else { 0 }
-      guess: u8 = match filter {
-        0 => 0
-        1 => left
-        2 => above
-        3 => u8((Int(left) + above) / 2)
-        4 => paeth(left, above, corner)
-        else => fail Problem.damaged
-      }
+fn unfilter(edit row: [u8], filter: u8, above: [u8], pixel_size: Int) {
+  match filter {
+    0 => {}
+    1 => add_guesses(edit row, above, pixel_size, (left, _, _) => left)
+    2 => add_guesses(edit row, above, pixel_size, (_, up, _) => up)
+    3 => add_guesses(edit row, above, pixel_size, (left, up, _) => u8((Int(left) + up) / 2))
+    4 => add_guesses(edit row, above, pixel_size, paeth)
+    else => fail Problem.damaged
+  }
+}
 
-      lines[at] = lines[at] +% guess
-    }
+// `guess` gets the same byte of the pixels to the left, above, and in the corner between those.
+fn add_guesses(edit row: [u8], above: [u8], pixel_size: Int, guess: fn(u8, u8, u8) -> u8) {
+  require 1 <= pixel_size <= row.size, above.size == row.size
+
+  for at in 0..pixel_size { row[at] = row[at] +% guess(0, above[at], 0) }
+  for at in pixel_size..row.size {
+    row[at] = row[at] +% guess(row[at - pixel_size], above[at], above[at - pixel_size])
   }
 }
 
@@ -124,22 +126,19 @@ fn paeth(left: u8, above: u8, corner: u8) -> u8 {
   if to_above <= to_corner { above } else { corner }
 }
 
-fn gray_pixels(lines: [u8], header: Header, clear_color: [u8]) -> List<u8> {
+fn add_grays(edit bytes: List<u8>, row: [u8], header: Header, clear_color: [u8]) {
+  if not header.is_rgb and clear_color.is_empty() { return bytes.extend(row) }
+
   sample_size = header.format.sample_size()
   color_size = header.color_size()
-  var bytes = List<u8>()
-  for line in lines.chunks(header.line_size()) {
-    for pixel in line[1..].chunks(header.pixel_size()) {
-      for at in sample_size..color_size {
-        if pixel[at] != pixel[at - sample_size] { fail Problem.colored }
-      }
+  for pixel in row.chunks(header.pixel_size()) {
+    for at in sample_size..color_size {
+      if pixel[at] != pixel[at - sample_size] { fail Problem.colored }
+    }
 
-      is_clear = pixel[..color_size] == clear_color
-      for byte in pixel[color_size - sample_size..] {
-        bytes.push(if is_clear { 0xff } else { byte })
-      }
+    is_clear = pixel[..color_size] == clear_color
+    for byte in pixel[color_size - sample_size..] {
+      bytes.push(if is_clear { 0xff } else { byte })
     }
   }
-
-  bytes
 }

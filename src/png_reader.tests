@@ -38,14 +38,9 @@ test "each filter is undone" {
     (4, [201, 94, 153]),
   )
 
-  var lines: List<u8> = [0, 200, 100, 150, u8(filter), 1, 250, 3]
-  unfilter(edit lines, Header {
-    shape: Shape(3, 2),
-    format: Format { maximum: 255 },
-    is_rgb: false,
-  })
-
-  expect lines[5..].map(byte => Int(byte)) == row[..]
+  var bytes: List<u8> = [1, 250, 3]
+  unfilter(edit bytes, u8(filter), above: [200, 100, 150], pixel_size: 1)
+  expect bytes.map(byte => Int(byte)) == row[..]
 }
 
 // A tie goes to the left, and then to the pixel above.
