@@ -8,6 +8,7 @@ import ./layouts { Layout }
 import ./pictures
 import ./screens { Screen }
 import ./separations { Separation }
+import ./tones { Tone }
 
 // A film can have a billion pixels, so only this many rows are drawn at a time.
 const band_height = 256
@@ -18,6 +19,7 @@ pub type Film {
   pub readonly separation: read Separation,
   label: Label,
 }
+  claim @label.layout == @layout
 
 pub fn Film.new(
   layout: Layout,
@@ -26,27 +28,51 @@ pub fn Film.new(
   number: Int,
   name: Str,
 ) -> Film {
+  claim result.layout == layout and result.dot.screen == screen
+  claim identical(result.separation, separation)
+
   Film { layout, dot: Dot(screen), separation, label: Label(layout, number, name, screen) }
 }
 
 pub fn Film.is_black(self, column: Int, row: Int) -> Bool {
+  // The picture is in the layout's place, and its top left pixel is the center of a dot.
+  claim every down in 0..@layout.height {
+    every right in 0..@layout.width {
+      if column == @layout.margin() + right and row == @layout.margin() + down {
+        result == @dot.inks(right, -down, @tone_at(right, down))
+      }
+    }
+  }
+
   if not @layout.has_picture_at(column, row) {
     return @layout.has_cross_at(column, row) or @label.has_ink_at(column, row)
   }
 
   right = column - @layout.margin()
   down = row - @layout.margin()
-  tone = @separation.tone_at(
+  @dot.inks(right, -down, @tone_at(right, down))  // A screen's y runs up.
+}
+
+// Films with one layout differ only in their pictures and the labels below them.
+pub proof fn films_register(a: Film, b: Film, column: u32, row: u32) {
+  require a.layout == b.layout
+  claim if a.layout.has_cross_at(column, row) { b.is_black(column, row) }
+  claim if row < a.layout.margin() or not (0 <= column - a.layout.margin() < a.layout.width) {
+    a.is_black(column, row) == b.is_black(column, row)
+  }
+}
+
+fn Film.tone_at(self, right: Int, down: Int) -> Tone {
+  @separation.tone_at(
     under_center(right, @layout.width, @separation.shape.width),
     under_center(down, @layout.height, @separation.shape.height),
   )
-
-  @dot.inks(right, -down, tone)  // A screen's y runs up.
 }
 
 // Returns which of `source_count` pixels is under the center of one of `count` that cover them.
 fn under_center(at: Int, count: layouts.Side, source_count: separations.Side) -> Int {
   require 0 <= at < count
+  claim 2 * result * count <= (2 * at + 1) * source_count < 2 * (result + 1) * count
 
   (2 * at + 1) * source_count / (2 * count)
 }

@@ -7,6 +7,8 @@ import ./screens { Screen }
 // `unit` is how many printer pixels wide each pixel of the lettering is.
 pub type Label { pub readonly layout: Layout, columns: List<lettering.Column>, unit: Int }
   where unit >= 1
+  claim @columns.size * @unit <= @layout.width
+  claim @columns.size == 0 or lettering.height * @unit + 2 <= @layout.margin()
 
 pub fn Label.new(layout: Layout, number: Int, name: Str, screen: Screen) -> Label {
   // The lettering is from about 1.5 mm to 3.5 mm high, which is as large as will fit.
@@ -22,6 +24,11 @@ pub fn Label.new(layout: Layout, number: Int, name: Str, screen: Screen) -> Labe
 
 // The label begins under the picture's left edge, and is halfway down the margin.
 pub fn Label.has_ink_at(self, column: Int, row: Int) -> Bool {
+  claim if result {
+    0 <= column - @layout.margin() < @layout.width
+      and @layout.margin() + @layout.height < row < 2 * @layout.margin() + @layout.height
+  }
+
   margin = @layout.margin()
   height = lettering.height * @unit
   x = column - margin
@@ -47,4 +54,18 @@ fn with_name(before: Str, name: Str, after: Str, room: Int) -> Text? {
   }
 
   if shown.is_empty() { none } else { "{before}{shown}{after}" }
+}
+
+// Of two pixels that are the same, or side by side, or corner to corner, one is never in a mark
+// while the other is in the picture or another mark.
+pub proof fn no_mark_touches(label: Label, column: u32, row: u32, next_column: u32, next_row: u32) {
+  require -1 <= Int(next_column) - column <= 1, -1 <= Int(next_row) - row <= 1
+  claim if label.has_ink_at(column, row) {
+    not label.layout.has_picture_at(next_column, next_row)
+      and not label.layout.has_cross_at(next_column, next_row)
+  }
+
+  claim if label.layout.has_cross_at(column, row) {
+    not label.layout.has_picture_at(next_column, next_row)
+  }
 }

@@ -12,10 +12,11 @@ pub data Layout { dpi: Dpi, width: Side, height: Side }
 
 // Returns none if a side of the picture would be out of range.
 pub fn fit(shape: Shape, printed_width: Millimeters, dpi: Dpi) -> Layout? {
-  claim if result is some(layout) {
-    layout.dpi == dpi
-      and is_rounded(layout.width, printed_width.units * dpi, 25_400)
-      and is_rounded(layout.height, layout.width * shape.height, shape.width)
+  claim every layout: Layout {
+    (result == layout)
+      == (layout.dpi == dpi
+        and is_rounded(layout.width, printed_width.units * dpi, 25_400)
+        and is_rounded(layout.height, layout.width * shape.height, shape.width))
   }
 
   width = try Side.of(try printed_width.units.mul_div(dpi, micrometers_per_inch, :half_up))
@@ -39,6 +40,11 @@ pub fn Layout.has_picture_at(self, column: Int, row: Int) -> Bool {
 // A cross is centered in each corner of the margin. It's a quarter of an inch across, with lines a
 // hundredth of an inch thick, or as near to that as the printer can draw one.
 pub fn Layout.has_cross_at(self, column: Int, row: Int) -> Bool {
+  // The picture's columns and rows keep the four crosses apart.
+  claim if result {
+    not (0 <= column - @margin() < @width) and not (0 <= row - @margin() < @height)
+  }
+
   margin = @margin()
 
   // These are in half pixels, from the center of the nearest corner.
