@@ -7,7 +7,7 @@ import ./screens { Screen }
 // `unit` is how many printer pixels wide each pixel of the lettering is.
 pub type Label { pub readonly layout: Layout, columns: List<lettering.Column>, unit: Int }
   where unit >= 1
-  claim @columns.size * @unit <= @layout.width
+  claim @unit <= @layout.margin() and @columns.size * @unit <= @layout.width
   claim @columns.size == 0 or lettering.height * @unit + 2 <= @layout.margin()
 
 pub fn Label.new(layout: Layout, number: Int, name: Str, screen: Screen) -> Label {

@@ -8,10 +8,12 @@ import ./tones { is_rounded }
 pub type Side = Int where 1 <= it <= 30_000
 
 // `width` and `height` are the picture's, in printer pixels.
-pub data Layout { dpi: Dpi, width: Side, height: Side }
+// At a billion dpi, even a thousandth of a millimeter is too many of those.
+pub data Layout { dpi: Dpi, width: Side, height: Side } where dpi < 1_000_000_000
 
 // Returns none if a side of the picture would be out of range.
 pub fn fit(shape: Shape, printed_width: Millimeters, dpi: Dpi) -> Layout? {
+  claim never panics
   claim every layout: Layout {
     (result == layout)
       == (layout.dpi == dpi

@@ -82,6 +82,21 @@ fn run(options: Options) -> u8 {
 
   claim before sheet.draw(drawn) { last plans.make returned made and identical(drawn, made) }
 
+  // So do the films, and nothing is printed or written until their job has been accepted.
+  claim before save_films(_, used, given) {
+    last plans.make returned made
+      and identical(used, made)
+      and given.set_number == options.set_number
+  }
+
+  claim before save_films(saved, _, _) {
+    last job_of returned loaded and loaded is some(accepted) and identical(saved, accepted)
+  }
+
+  claim before print(_) { job_of returned _ }
+  claim before io.save(_, _, _) { job_of returned _ }
+  claim before io.make_folders(_, _) { job_of returned _ }
+
   // At any other resolution, the proof would print at the wrong size.
   claim before pictures.Picture.png(_, dpi) { dpi == options.dpi }
 
@@ -125,6 +140,18 @@ fn job_of(options: Options, wanted: [inks.Ink]) -> Job? {
 }
 
 fn save_films(job: Job, plan: Plan, options: Options) {
+  // Each file holds its own ink's film, in the job's one layout, on that ink's screen in the set.
+  claim before io.save(path, bytes, _) {
+    last film_path(_, source) returned named
+      and identical(path, named)
+      and last Film.png(film) returned file
+      and bytes == file
+      and film.layout == job.layout
+      and identical(film.separation, source.separation)
+      and plan.recommended.get((options.set_number else 1) - 1) is some(ranked)
+      and ranked.approved.set.get(source.ink) == film.dot.screen
+  }
+
   number = options.chosen_set()
   chosen =
     plan.recommended.get(number - 1) else fail no_films("there's no recommended SET {number}")
