@@ -39,3 +39,5 @@
 - Under 17 dpi the margin has no room for a label, and under 5 dpi none for crosses.
 - With separations, an ink that has no grid also gets "no films". The folder is only made if there are films to put in it, and the proof may go in it too.
 - Films are saved in the inks' order, each whole or not at all, and the first that can't be saved ends the run. A symbolic link under a film's name isn't followed or replaced, so that film can't be saved. Old films of inks that now have no separation are left alone.
+- On a disk that ignores case, a new proof whose name differs from a film's only in case is noticed once it's saved. Then no film is saved, and the exit code is 3.
+- `--films a/../b` needs the folder `a` to exist.

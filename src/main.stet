@@ -134,9 +134,13 @@ fn run(options: Options) -> u8 {
 // Returns none if the user gave no separations.
 fn job_of(options: Options, wanted: [inks.Ink]) -> Job? {
   job = jobs.load(options.separations, wanted, try options.width, options.dpi)
+  check_outputs(job, options)
+  job
+}
+
+fn check_outputs(job: Job, options: Options) {
   film_paths = job.sources.map(source => film_path_text(options, source))
   job.check_outputs([proof_path(options).display()] + film_paths)
-  job
 }
 
 fn save_films(job: Job, plan: Plan, options: Options) {
@@ -157,6 +161,11 @@ fn save_films(job: Job, plan: Plan, options: Options) {
     plan.recommended.get(number - 1) else fail no_films("there's no recommended SET {number}")
   make_film_folder(options) catch e {
     fail Failure { trouble: :not_written, message: "can't make the folder for the films: {e}" }
+  }
+
+  // On a disk that ignores case, a film's clash with a new proof only shows once that's saved.
+  check_outputs(job, options) catch mistake {
+    fail Failure { trouble: :not_written, message: mistake.message }
   }
 
   for source in job.sources {

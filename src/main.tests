@@ -371,3 +371,14 @@ test "the proof may go in the films' new folder, which is only made if there are
     expect read_file_bytes("new/out/proof.png") is not none
   })
 }
+
+test "on a disk that ignores case, a film still replaces no separation or proof" with scenarios {
+  with_separations(() => {
+    scenarios.main_host().edit_disk(disk => { disk.ignores_case = true })
+    write_file("FILM-2.png", ramp)
+    expect run_command("--width 5 --separation black:FILM-2.png {duo}").exit_code == 2
+
+    result = run_command("--width 5 --proof FILM-1.png --separation teal:t.pgm {duo}")
+    expect result.exit_code == 3 and result.stderr.contains("would replace")
+  })
+}
