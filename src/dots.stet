@@ -35,10 +35,7 @@ pub type Dot { pub readonly screen: Screen, pixels: List<Offset> }
 
 pub fn Dot.new(screen: Screen) -> Dot {
   var pixels = pixels_of(screen)
-  spec unsorted = pixels
   pixels.sort_by_int(pixel => pixel.key())
-  proof permutation_distinct(pixels, unsorted, pixel => pixel.key())
-  proof permutation_has_same_items(pixels, unsorted)
   Dot { screen, pixels }
 }
 
@@ -59,8 +56,6 @@ fn pixels_of(screen: Screen) -> List<Offset> {
 
   var pixels = List<Offset>()
   for y in -reach..reach + 1 {
-    invariant lists_pixels_before(screen, pixels, -reach, y)
-
     for x in -reach..reach + 1 {
       invariant lists_pixels_before(screen, pixels, x, y)
 
@@ -97,7 +92,6 @@ fn offset_of(screen: Screen, x: Position, y: Position) -> Offset {
   steps_across = (2 * (y * screen.x - x * screen.y) + area).floor_div(2 * area)
   right = x - steps_along * screen.x + steps_across * screen.y
   up = y - steps_along * screen.y - steps_across * screen.x
-  proof screens.steps_end_on_dot(screen, steps_along, steps_across)
   proof dot_is_within_reach(screen, right, up)
   Offset { x: i16(right), y: i16(up) }
 }
