@@ -1,6 +1,6 @@
 # halftone
 
-When the dot grids of several inks overlap in a screen print, they can make bands (moiré). Give this command your printer's resolution, and the dot spacing and angle that you want for each ink. It finds nearby grids whose steps are whole numbers of printer pixels, tests them for bands, ranks the sets that pass and draws a proof image.
+When the dot grids of several inks overlap in a screen print, they can make bands (moiré). Give this command your printer's resolution, and the dot spacing and angle that you want for each ink. It finds nearby grids whose steps are whole numbers of printer pixels, tests them for bands, ranks the sets that pass and draws a proof image. Give it your separations too, and it makes the films for burning your screens.
 
 ## Running it
 Build it with `stet build -o tmp/halftone`. Then:
@@ -22,8 +22,12 @@ An ink is `NAME:SPACING:ANGLE`, with an optional `:COLOR` for the proof. The spa
 | `--grids N` | how many of each ink's nearest grids to try | 2000 |
 | `--search-time 2m` | when to settle for the best sets so far | 30s |
 | `--proof FILE` | where to save the image, replacing what's there | halftone-proof.png |
+| `--separation INK:FILE` | an ink's gray picture, to make a film of. Repeat it for other inks | no films |
+| `--width MM` | how wide the picture is on the films | required for films |
+| `--use N` | which recommended set the films use | 1 |
+| `--films FOLDER` | where to save the films, replacing old ones. It's made if it's missing | here |
 
-It exits with 0 if it recommends a set, 1 if it found none, 2 for a bad request, and 3 if it couldn't write its output.
+It exits with 0 if it recommends a set, 1 if it found none or fewer than `--use`, 2 for a bad request, and 3 if it couldn't write its output.
 
 ## Reading the report
 The first example's best set is:
@@ -53,6 +57,20 @@ If the grids that are nearest to your request fail the test, they're shown last,
 
 The proof image has a patch for each of the first five sets and the rejected one, with each ink alone below it. It has one pixel for each of the printer's, so view or print it at 100%: scaling adds bands of its own. A patch is usually about 36 dots wide, and bands that are further apart than that only show in the report.
 
+## Making films
+    tmp/halftone --dpi 300 --width 25.4 --films out --separation teal:t.png --separation black:b.pgm teal:30lpi:15 black:30lpi:45
+
+After the usual report and proof, that prints:
+
+    The film for teal, from SET 1, is in out/film-1.png: 600 by 450 px.
+    The film for black, from SET 1, is in out/film-2.png: 600 by 450 px.
+
+- A **separation** shows where one ink goes: black is solid ink, and white or transparent is bare paper. It's a PGM (P2 or P5), or an 8- or 16-bit PNG with only gray pixels, no palette and no interlacing. A job's separations all have one size, of up to 100 million pixels. An ink without one is still tested for bands, but gets no film.
+- A **film** is a black-and-white PNG with one pixel for each of the printer's, so print it at 100%. It's numbered by its ink's place among all the inks. Its half-inch margin has four registration crosses, and the ink's number, name and step. The picture can be up to 30,000 pixels on a side.
+- A request is refused, with nothing written, if a film or the proof would replace a separation, or each other.
+
+Four A3 films at 600 dpi take about 5 s on four cores.
+
 ## What's proved, and what's tested
 Proved, for every input on which the code gives an answer:
 - **No seam.** Every screen repeats at its own step, its tile, the common cell and the common tile. No cell or tile is empty, and a tile is upright.
@@ -64,12 +82,22 @@ Proved, for every input on which the code gives an answer:
 
 These proofs stop at the sets, cells and beats that the report and the image are made from. They start at the request, which is proved to hold the options that you gave, and your inks as they were read. It's proved that the plan is made from that request, and that the report and the image are made from that plan. That they're then printed and saved is only tested.
 
+Proved of films, in the same way:
+- **Exact tones.** In every dot, a flat tone inks its rounded share of the pixels, nearest first. A darker tone never loses a pixel that a lighter one inks. Bare paper gets no specks, and solid ink no holes.
+- **The chosen screens, with no seam.** Each film is made with its own ink's screen from the recommended set that you chose. Pixels of one tone that are whole steps apart are inked alike.
+- **Register.** A job's films have one layout, so their pictures and crosses are in the same places. No cross or label touches the picture, and no label touches a cross.
+- **Sizes.** The picture's sides and the margin are rounded exactly, and a size is only refused if it's out of range. That your `--width` and `--dpi` reach that calculation is only tested.
+
+These start at the separations as they were read, and stop at a film's pixels.
+
 Only tested:
 - **That you get the nearest sets that pass.** Finding each ink's grids, and the search, are compared with trying everything on small cases, at every order. So is the search's shortcut, with the limit right at a set's slowest beat. It's proved that if any ink had grids left out, or the search stopped early, the plan that the report is written from says so. Noticing those, and printing the warnings, is tested.
 - **Reading** the command line and each ink, and the default limit.
 - **The report:** listing each beat once, slowest first, and all the printed text with its rounded measures. test/audit.py recomputes the built program's reports in Python, with their ranking and the inks behind each beat.
 - **The image.** A test compares every pixel of six patches and their swatches with their sets, and test/audit.py measures the bands in two. That it's given your `--dpi` is proved, and that the file records it is tested.
+- **Separations and film files:** reading each separation, matching it to its ink, finding the tone under each pixel, the shapes of the crosses and labels, and writing the PNG. test/films.py recomputes every pixel of the pictures of 60 random jobs in Python.
+- **That no separation, film or proof is replaced by another,** through links and other spellings. It's proved that the report isn't printed, and nothing is saved, until the job's checks have passed.
 
-Checked on every run: that the options, spacings and angles are in range, and, wherever it isn't proved, that no arithmetic overflows.
+Checked on every run: that the options, spacings and angles are in range, that a film's dots have x² + y² pixels each, and, wherever it isn't proved, that no arithmetic overflows.
 
 It doesn't look for bands from longer sums than `--order`, or between the dots and the threads of your mesh.
