@@ -12,7 +12,8 @@ from pathlib import Path
 
 
 def run(*arguments):
-    return subprocess.run([os.environ["PROGRAM"], *arguments], capture_output=True, errors="replace")
+    command = [os.environ["PROGRAM"], *arguments]
+    return subprocess.run(command, capture_output=True, errors="replace")
 
 
 def rounded(fraction):
@@ -138,6 +139,7 @@ def check_clashes():
     os.mkdir("links")
     os.symlink("../gray", "links/film-1.png")
     os.symlink("later/film-1.png", "to_later")
+    job = "--dpi 300 a:30lpi:15 b:30lpi:45 --width 5 --separation a:gray".split()
     odd = os.fsdecode(b"odd\t\xff")
     for arguments in [
         ["--films", "links"],
@@ -147,7 +149,7 @@ def check_clashes():
         ["--films", odd, "--proof", f"{odd}/film-1.png"],
     ]:
         before = sorted(os.listdir())
-        result = run(*"--dpi 300 a:30lpi:15 b:30lpi:45 --width 5 --separation a:gray".split(), *arguments)
+        result = run(*job, *arguments)
         assert (result.returncode, result.stdout) == (2, ""), (arguments, result.stderr)
         assert "would replace" in result.stderr and sorted(os.listdir()) == before, arguments
 
