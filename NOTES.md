@@ -1,7 +1,8 @@
 # Notes
 
 ## Open questions about the spec
-- **Should a film's whole size be limited?** Only its picture is. The margin grows with `--dpi`, which has no limit, so a mistyped 1,000,000 dpi asks for a film of 10¹² pixels, and the command tries to make it.
+- **Should the tolerances apply to a kept step?** The ticket doesn't lift rule 5, so they do. A kept step that's outside them gets only a message, which names `--keep` and the ink, and exit code 1, like an ink with no grid. The student can write the ink's true spacing and angle, or widen the tolerances.
+- **Should a lost film be made again if its set has coarse bands?** The ticket makes the films from the set whose inks are all kept, but doesn't lift rules 3 and 8. So if that set fails the test, it's shown as REJECTED, with no films and exit code 1. A higher `--limit` gets the films.
 
 ## Rules that must always hold
 1. Every screen tiles its stated cell exactly, with no seam.
@@ -15,6 +16,9 @@
 9. A job's films register: one size, with the picture and crosses in the same places.
 10. No mark on a film touches the picture or another mark.
 11. No film or proof replaces a separation, or another of the job's films or its proof, however the paths are spelled. A bad request prints no report and writes nothing.
+12. A kept ink has exactly its step in every set that's shown, and on its film.
+13. Keeping all of a recommended set's steps, in the same job, makes it SET 1 and gives its films again, pixel for pixel.
+14. No film has a side over 40,000 pixels, margins included.
 
 ## Other rules
 - The limit decides which sets pass, and those are ranked by how near they are to the spacings and angles that were asked for. A set whose frequencies cancel exactly may be recommended, with a warning.
@@ -30,12 +34,15 @@
 - The nearest set is judged even if the search has no time. The search time doesn't cover finding each ink's grids, the report, the image or the films.
 - The image is saved after the report is printed. If the report can't be written, as when a pipe closes early, an older image is left as it was.
 - If no set passes, the report and the image still show the rejected one. If an ink has no grid within the tolerances, there's only a message.
+- A kept step is taken as it's written. A quarter turn of it is the same grid, but counts as 90° away. Its numbers may have a plus sign or leading zeros.
+- With every ink kept there's at most one set, so `--use 2` gets no films, even if those steps came from SET 2.
 - The proof shows round dots at a tint of about 40%, in transparent inks on white. Dots under 10 pixels apart are too few pixels for that, and give from 20% to 63%. A patch is from 200 to 2,000 pixels wide.
 - An ink with no color takes the one that its name means, or a spare one if the name means none or one that's too pale to see. A color that's partly transparent is drawn that much fainter, and white doesn't show.
 - Of a dot's pixels that are equally near its center, the lower is inked first, and then the one on the left.
 - A PNG is colored if any pixel is, even a transparent one. One that names a transparent gray (tRNS) gets no ink there. Any chunk's wrong checksum is damage, and bytes after the last chunk are ignored.
 - A PGM is damaged if a value is over its maximum, or if anything but blank space and comments follows its pixels, even a second picture.
 - A label stays under the picture, out of the margin's corners. To fit, its lettering shrinks from about 3.5 mm high to 1.5 mm, then the name is cut, then the step is left out, and then the number. A number or a step is never shown in part.
+- Without separations there's no film, so its size doesn't limit `--dpi`.
 - Under 17 dpi the margin has no room for a label, and under 5 dpi none for crosses.
 - With separations, an ink that has no grid also gets "no films". The folder is only made if there are films to put in it, and the proof may go in it too.
 - Films are saved in the inks' order, each whole or not at all, and the first that can't be saved ends the run. A symbolic link under a film's name isn't followed or replaced, so that film can't be saved. Old films of inks that now have no separation are left alone.
