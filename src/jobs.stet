@@ -20,6 +20,9 @@ pub data Mistake { message: Text }
 // Each of `words` is INK:FILE.
 pub fn load(words: [Text], wanted: [Ink], width: Millimeters, dpi: Dpi) -> Job {
   require words.size > 0
+  claim if succeeds {
+    result.layout.film_width() <= 40_000 and result.layout.film_height() <= 40_000
+  }
 
   var sources = List<Source>()
   for (ink, file) in files_by_ink(words, wanted) {
@@ -34,7 +37,13 @@ pub fn load(words: [Text], wanted: [Ink], width: Millimeters, dpi: Dpi) -> Job {
   }
 
   layout = layouts.fit(shape, width, dpi) else fail Mistake {
-    message: "at this --width, a side of the picture would be under 1 or over 30,000 pixels",
+    message: "at this --width and --dpi, a side of the picture would be under 1 or over 30,000 pixels",
+  }
+
+  if layout.is_too_large() {
+    fail Mistake {
+      message: "at this --dpi, a side of the film would be over 40,000 pixels, with its margins",
+    }
   }
 
   Job { layout, sources }

@@ -5,6 +5,8 @@ import ./beats { Dpi, Millimeters, micrometers_per_inch }
 import ./separations { Shape }
 import ./tones { is_rounded }
 
+const max_film_side = 40_000
+
 pub type Side = Int where 1 <= it <= 30_000
 
 // `width` and `height` are the picture's, in printer pixels.
@@ -34,6 +36,8 @@ pub fn Layout.margin(self) -> Int {
 
 pub fn Layout.film_width(self) -> Int { @width + 2 * @margin() }
 pub fn Layout.film_height(self) -> Int { @height + 2 * @margin() }
+
+pub fn Layout.is_too_large(self) -> Bool { max(@film_width(), @film_height()) > max_film_side }
 
 pub fn Layout.has_picture_at(self, column: Int, row: Int) -> Bool {
   0 <= column - @margin() < @width and 0 <= row - @margin() < @height

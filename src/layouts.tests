@@ -23,6 +23,19 @@ test picture_size {
 expect Layout { dpi: 301, width: 10, height: 20 }.film_width() == 312
 expect Layout { dpi: 300, width: 10, height: 20 }.film_height() == 320
 
+fn is_too_large(dpi: Dpi, width: Side, height: Side) -> Bool {
+  Layout { dpi, width, height }.is_too_large()
+}
+
+test is_too_large {
+  10_000, 30_000, 30_000 => false
+  10_001, 29_998, 29_998 => false
+  10_001, 29_999, 1      => true
+  10_001, 1, 29_999      => true
+  39_998, 2, 2           => false
+  39_999, 1, 1           => true
+}
+
 test "each corner of the margin has a cross" {
   layout = Layout { dpi: 10, width: 2, height: 1 }
   expect drawing(

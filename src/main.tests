@@ -323,6 +323,21 @@ test "a bad request for films exits with 2, names what's at fault and writes not
   })
 }
 
+test "a film with a side over 40,000 pixels is refused, naming --dpi" with scenarios {
+  arguments = each(
+    "--width 25.401 --separation teal:t.pgm",
+    "--width 12.701 --separation teal:tall.pgm",
+    "--width 100 --separation teal:t.pgm",  // The picture is too large as well.
+  )
+
+  with_separations(() => {
+    write_file("tall.pgm", "P2 1 2 1 0 1")
+    result = run_command("--dpi 20000 {arguments} teal:30lpi:15 black:30lpi:45")
+    expect result.exit_code == 2 and result.stdout == "" and result.stderr.contains("--dpi")
+    expect read_file_bytes("halftone-proof.png") is none and read_file_bytes("film-1.png") is none
+  })
+}
+
 test "if a film can't be saved, it lists just those that were, and exits with 3" with scenarios {
   (folder, saved, message) =
     each(("t.pgm", 0, "can't make the folder"), ("out", 1, "can't save the film for black"))
