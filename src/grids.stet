@@ -39,6 +39,18 @@ pub fn Tolerance.allows(self, ink: Ink, screen: Screen) -> Bool {
     and turn(ink, screen).abs() <= @degrees + rounding_allowance
 }
 
+// Returns the grids that an ink may be given. A kept ink has just its own, if that's near enough.
+pub fn candidates(ink: Ink, tolerance: Tolerance, count: Int) -> Nearby {
+  require count >= 0
+
+  screen = ink.kept else return nearby(ink, tolerance, count)
+  if not tolerance.allows(ink, screen) { return Nearby { grids: [], has_more: false } }
+
+  (ideal_x, ideal_y) = ideal_step(ink)
+  distance = (F64(screen.x) - ideal_x).hypot(F64(screen.y) - ideal_y)
+  Nearby { grids: [Grid { screen, drift: drift_of(distance, ink) }], has_more: false }
+}
+
 // Returns the nearest `count` grids of those within the tolerance.
 pub fn nearby(ink: Ink, tolerance: Tolerance, count: Int) -> Nearby {
   require count >= 0
@@ -75,13 +87,16 @@ fn grids_within(radius: F64, ink: Ink, tolerance: Tolerance) -> List<Grid> {
       screen = Screen { x, y }
       if not tolerance.allows(ink, screen) { continue }
 
-      drift = (distance / ink.spacing * 1e6).round().to_int(low: 0, high: 2_000_000)
-        else panic("no tolerance allows a drift of two steps")
-      grids.push(Grid { screen, drift })
+      grids.push(Grid { screen, drift: drift_of(distance, ink) })
     }
   }
 
   grids
+}
+
+fn drift_of(distance: F64, ink: Ink) -> Size {
+  (distance / ink.spacing * 1e6).round().to_int(low: 0, high: 2_000_000)
+    else panic("no tolerance allows a drift of two steps")
 }
 
 // Clamping loses no grid, since `inks.Spacing` and the tolerance keep each one within reach.

@@ -91,3 +91,17 @@ test "trying every step finds the same grids" (
   nearest = nearby(ink, tolerance, count)
   expect nearest.grids == all.first_items(count) and nearest.has_more == (all.size > count)
 }
+
+test "a kept ink has just its own grid, with the usual drift, however few are asked for" {
+  ink = Ink { name: "a", spacing: 30.0, angle: each(15.0, -100.0) }
+  for grid in nearby(ink, usual, 99).grids {
+    expect candidates(Ink { ..ink, kept: grid.screen }, usual, 1)
+      == Nearby { grids: [grid], has_more: false }
+  }
+}
+
+test "a kept step has to be within the tolerance too" {
+  (x, y, count) = each((11, 0, 1), (12, 0, 0), (10, 1, 0), (0, 10, 0), (-15_000, 15_000, 0))
+  ink = Ink { name: "a", spacing: 10.0, angle: 0.0, kept: Screen { x, y } }
+  expect candidates(ink, usual, 99).grids.size == count
+}

@@ -2,6 +2,7 @@
 
 import colors { Color }
 import ./beats { Dpi, mm_per_inch }
+import ./screens { Screen }
 
 pub type Degrees = F64 where -360.0 <= it <= 360.0
 
@@ -9,7 +10,14 @@ pub type Degrees = F64 where -360.0 <= it <= 360.0
 // as much again as the most, which the widest tolerance allows, is `screens.max_step`.
 pub type Spacing = F64 where 2.0 <= it <= 10_000.0
 
-pub data Ink { name: Text, spacing: Spacing, angle: Degrees, color: Color? = none }
+// `kept` is a screen that's already burned, which the ink has to stay on.
+pub data Ink {
+  name: Text,
+  spacing: Spacing,
+  angle: Degrees,
+  color: Color? = none,
+  kept: Screen? = none,
+}
 
 pub table Problem | message: Str {
   bad_form        | "write an ink as NAME:SPACING:ANGLE or NAME:SPACING:ANGLE:COLOR, as in cyan:45lpi:15"

@@ -42,7 +42,7 @@ spec fn Request.is_met_by(self, set: [Screen]) -> Bool {
 }
 
 spec fn Request.leaves_out_grids(self, ink: Ink) -> Bool {
-  grids.nearby(ink, @tolerance, @grid_count).has_more
+  grids.candidates(ink, @tolerance, @grid_count).has_more
 }
 
 spec fn have_distinct_names(wanted: [Ink]) -> Bool {
@@ -52,7 +52,7 @@ spec fn have_distinct_names(wanted: [Ink]) -> Bool {
 }
 
 spec fn Request.has_grid_for(self, ink: Ink) -> Bool {
-  grids.nearby(ink, @tolerance, @grid_count).grids.size > 0
+  grids.candidates(ink, @tolerance, @grid_count).grids.size > 0
 }
 
 pub type Refusal = repeated_name(Text) | too_many_sums | no_grid(name: Text)
@@ -90,7 +90,7 @@ pub fn make(request: Request) -> Plan {
       every grid in options { request.tolerance.allows(request.inks[done], grid.screen) }
     }
 
-    nearby = grids.nearby(ink, request.tolerance, request.grid_count)
+    nearby = grids.candidates(ink, request.tolerance, request.grid_count)
     if nearby.has_more { has_untried_grids = true }
     choices.push(Choices.of(nearby.grids) else fail Refusal.no_grid(ink.name))
   }

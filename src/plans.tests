@@ -43,6 +43,60 @@ test "a refusal names the ink" {
   expect make(request_for(["a:45lpi:0", "b:300lpi:15"], 3)) fails :no_grid("b")
 }
 
+fn Request.keeping(self, steps: [Screen?]) -> Request {
+  Request { ..self, inks: List.filled_by(@inks.size, at => Ink { ..@inks[at], kept: steps[at] }) }
+}
+
+fn has_steps(set: [Screen], steps: [Screen?]) -> Bool {
+  set == List.filled_by(set.size, at => steps[at] else set[at])
+}
+
+test "keeping steps leaves just the sets that have them, ranked as before" {
+  request = Request { ..request_for(process, 3), set_count: 999 }
+  all = make(request).recommended
+  for at in 0..all.size by 20 {
+    for mask in 0..8 {
+      steps = List.filled_by(3, ink => if (mask >> ink) % 2 == 1 {
+        some(all[at].approved.set[ink])
+      } else {
+        none
+      })
+
+      expect make(request.keeping(steps)).recommended
+        == all.filter(ranked => has_steps(ranked.approved.set, steps))
+    }
+  }
+}
+
+test "a kept step stands in for its ink's nearest grid in the rejected set" {
+  kept = Screen { x: 14, y: 3 }
+  expect make(request_for(process, 3).keeping([kept, none, none])).rejected
+    == [kept, Screen { x: 3, y: 13 }, Screen { x: 9, y: 9 }]
+}
+
+test "only inks that aren't kept can have untried grids" {
+  // At 60 lpi an ink has three grids, and at 45 lpi and 15° it has six.
+  request = Request { ..request_for(["a:60lpi:0", "b:45lpi:15"], 3), grid_count: 3 }
+  expect make(request.keeping([Screen { x: 10, y: 0 }, none])).has_untried_grids
+  expect not make(request.keeping([none, Screen { x: 14, y: 4 }])).has_untried_grids
+}
+
+test "keeping a whole recommended set gives just that set, even with one grid and no time" {
+  request = Request { ..request_for(process, 3), set_count: 999 }
+  hurried = Request { ..request, grid_count: 1, search_time: 0s }
+  for ranked in make(request).recommended {
+    plan = make(hurried.keeping(ranked.approved.set.map(screen => some(screen))))
+    expect plan.recommended == [ranked] and plan.rejected is none
+    expect not plan.has_untried_grids and not plan.is_cut_short
+  }
+}
+
+test "a whole kept set with coarse bands is only rejected" {
+  set: List<Screen> = [Screen { x: 13, y: 3 }, Screen { x: 3, y: 13 }, Screen { x: 9, y: 9 }]
+  plan = make(request_for(process, 3).keeping(set.map(screen => some(screen))))
+  expect plan.recommended.is_empty() and plan.rejected == set
+}
+
 expect default_limit(request_for(["a:0.5mm:0", "b:0.8mm:30"], 3).inks, 600) == 4
 expect default_limit(request_for(["a:0.8mm:0", "b:0.5mm:30"], 3).inks, 600) == 4
 expect default_limit([Ink { name: "a", spacing: 2.0, angle: 0.0 }], 1_000_000) == 0.001
