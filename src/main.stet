@@ -6,6 +6,7 @@ import ./films { Film }
 import ./grids
 import ./inks
 import ./jobs { Job }
+import ./keeps
 import ./pictures
 import ./plans { Plan, Request }
 import ./report
@@ -24,6 +25,7 @@ data Options {
   order: sums.Order = 3,  // how many frequencies a tested sum may have
   spacing_tolerance: grids.SpacingTolerance = 10.0,  // how much a spacing may change
   angle_tolerance: grids.AngleTolerance = 5.0,  // how much an angle may change
+  keeps: List<Text> = [],  // an ink whose screen is already burned, and the step on its film
   sets: search.Count = 3,  // how many sets to recommend
   beats: search.Count = 3,  // how many beats, and exact cancellations, to list for a set
   grids: search.Count = 2000,  // how many of each ink's nearest grids to try
@@ -45,6 +47,7 @@ Options is cli.Cli {
   limit as "--limit MM",
   spacing_tolerance as "--spacing-tolerance PERCENT",
   angle_tolerance as "--angle-tolerance DEGREES",
+  keeps as "--keep INK:X,Y",
   separations as "--separation INK:FILE",
   width as "--width MM",
   set_number as "--use N",
@@ -241,6 +244,12 @@ fn request_of(options: Options) -> Request {
     wanted.push(ink)
   }
 
+  for word in options.keeps {
+    keeps.apply(word, edit wanted) catch problem {
+      fail Failure { trouble: :bad_request, message: "--keep {word}: {problem.message}" }
+    }
+  }
+
   Request {
     inks: wanted,
     test: beats.Test {
@@ -271,7 +280,12 @@ fn failure_of(refusal: plans.Refusal) -> Failure {
       trouble: :bad_request,
       message: "there would be too many sums to test: use fewer inks or a lower --order",
     }
-    :no_grid(name) => Failure {
+    :no_grid(name, true) => Failure {
+      trouble: :no_set,
+      message: "the --keep step for {name} isn't near enough to its spacing and angle: check "
+        + "those, or widen --spacing-tolerance or --angle-tolerance",
+    }
+    :no_grid(name, false) => Failure {
       trouble: :no_set,
       message: "no whole-number grid is near enough for {name}: space its dots further apart, "
         + "or widen --spacing-tolerance or --angle-tolerance",

@@ -55,7 +55,7 @@ spec fn Request.has_grid_for(self, ink: Ink) -> Bool {
   grids.candidates(ink, @tolerance, @grid_count).grids.size > 0
 }
 
-pub type Refusal = repeated_name(Text) | too_many_sums | no_grid(name: Text)
+pub type Refusal = repeated_name(Text) | too_many_sums | no_grid(name: Text, is_kept: Bool)
 
 pub fn make(request: Request) -> Plan {
   claim if succeeds { identical(result.request, request) }
@@ -66,7 +66,7 @@ pub fn make(request: Request) -> Plan {
   } else if not have_distinct_names(request.inks) {
     fails Refusal.repeated_name(_)
   } else if request.inks.any(ink => not request.has_grid_for(ink)) {
-    fails Refusal.no_grid(_)
+    fails Refusal.no_grid(_, _)
   } else {
     succeeds
   }
@@ -92,7 +92,8 @@ pub fn make(request: Request) -> Plan {
 
     nearby = grids.candidates(ink, request.tolerance, request.grid_count)
     if nearby.has_more { has_untried_grids = true }
-    choices.push(Choices.of(nearby.grids) else fail Refusal.no_grid(ink.name))
+    offered = Choices.of(nearby.grids) else fail Refusal.no_grid(ink.name, ink.kept is not none)
+    choices.push(offered)
   }
 
   nearest = choices.map(options => options[0].screen)

@@ -40,7 +40,7 @@ test "one ink with more grids than were tried is enough, wherever it comes" {
 
 test "a refusal names the ink" {
   expect make(request_for(["a:45lpi:0", "a:45lpi:30"], 3)) fails :repeated_name("a")
-  expect make(request_for(["a:45lpi:0", "b:300lpi:15"], 3)) fails :no_grid("b")
+  expect make(request_for(["a:45lpi:0", "b:300lpi:15"], 3)) fails :no_grid("b", false)
 }
 
 fn Request.keeping(self, steps: [Screen?]) -> Request {
