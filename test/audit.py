@@ -114,13 +114,14 @@ def check_table(section, dpi, inks):
             assert abs(float(text) - value) < 0.501 / 10 ** len(text.split(".")[1]), rows[at]
 
 
-def ranked_sets(dpi, inks):
+def ranked_sets(dpi, inks, kept):
     """Lists every set within the default tolerances, with its total drift, nearest first."""
     choices = []
-    for lpi, angle in inks:
+    for at, (lpi, angle) in enumerate(inks):
         ideal = cmath.rect(dpi / lpi, math.radians(angle))
         reach = range(-2 * dpi // lpi, 2 * dpi // lpi)
-        changes = {(x, y): complex(x, y) / ideal for x in reach for y in reach}
+        steps = [kept[at]] if at in kept else itertools.product(reach, reach)
+        changes = {step: complex(*step) / ideal for step in steps}
         choices.append([
             (round(abs(change - 1) * 1e6), step)
             for step, change in changes.items()
@@ -132,8 +133,8 @@ def ranked_sets(dpi, inks):
     return sorted((sum(drifts), steps) for drifts, steps in pairs)
 
 
-def check_ranking(sections, dpi, lowest, order, inks):
-    """The sets are the three nearest that pass, and the rejected one is the nearest of all."""
+def check_ranking(sections, dpi, lowest, order, inks, kept):
+    """The sets are the three nearest that pass, and then the nearest of all, if that fails."""
 
     def passes(candidate):
         squares = squared_frequencies([(*step, None) for step in candidate[1]], order)
@@ -142,20 +143,26 @@ def check_ranking(sections, dpi, lowest, order, inks):
     def shown(section):
         return section.splitlines()[0], tuple(screen[:2] for screen in screens_of(section))
 
-    ranked = ranked_sets(dpi, inks)
+    ranked = ranked_sets(dpi, inks, kept)
+    expected = []
     for at, (drift, steps) in enumerate(itertools.islice(filter(passes, ranked), 3)):
         title = f"SET {at + 1}: recommended, {drift / len(inks) / 1e4:.1f}% from what you asked for"
-        assert shown(sections[at]) == (title, steps), (sections[at], title, steps)
+        expected.append((title, steps))
 
-    assert sections[3].startswith("REJECTED") and shown(sections[3])[1] == ranked[0][1], sections[3]
+    if not passes(ranked[0]):
+        title = "REJECTED: the nearest grids make bands that are too coarse"
+        expected.append((title, ranked[0][1]))
+
+    printed = [shown(section) for section in sections]
+    assert printed == expected, (printed, expected)
 
 
-def check_report(dpi, limit, order, inks):
+def check_report(dpi, limit, order, inks, kept={}):
     words = " ".join(f"ink{at}:{lpi}lpi:{angle}" for at, (lpi, angle) in enumerate(inks))
-    sections = run(f"--dpi {dpi} --limit {limit} --order {order} --beats 9999 {words}")
-    assert len(sections) == 4, sections
+    keeps = " ".join(f"--keep ink{at}:{x},{y}" for at, (x, y) in kept.items())
+    sections = run(f"--dpi {dpi} --limit {limit} --order {order} --beats 9999 {keeps} {words}")
     lowest = Fraction("25.4") / (Fraction(limit) * dpi)
-    check_ranking(sections, dpi, lowest, order, inks)
+    check_ranking(sections, dpi, lowest, order, inks, kept)
     for section in sections:
         check_table(section, dpi, inks)
         check_named_sums(section, dpi, lowest)
@@ -248,5 +255,10 @@ check_report(1200, "3.5", 4, [(55, 22.5), (50, 52.5), (45, -7.5)])
 check_report(1440, "2", 2, [(40, 100), (42, 200), (35, -35)])
 check_report(600, "2.2", 6, [(45, 15), (50, 50)])
 check_report(300, "5", 4, [(100, 18), (25, 0), (30, 45)])
+check_report(1200, "3.5", 4, [(55, 22.5), (50, 52.5), (45, -7.5)], {2: (28, -5)})
+check_report(1440, "2", 2, [(40, 100), (42, 200), (35, -35)], {2: (35, -24), 0: (-5, 36)})
+burned = {0: (13, 4), 1: (3, 15), 2: (11, 10)}
+check_report(600, "3.175", 3, [(40, 15), (40, 75), (40, 45), (40, 0)], burned)
+check_report(600, "3.175", 3, [(40, 15), (40, 75), (40, 45)], burned)
 check_image()
 check_fine_image()

@@ -3,6 +3,7 @@
 import os
 import random
 import re
+import shutil
 import struct
 import subprocess
 import time
@@ -105,9 +106,9 @@ def check_random_job(seed):
         file, tones[number] = random_separation(columns, rows, rng)
         Path(f"gray{number}").write_bytes(file)
 
-    options = f"--dpi {dpi} --limit 9999 --spacing-tolerance 30 --angle-tolerance 20 --use {use}"
+    options = f"--dpi {dpi} --limit 9999 --spacing-tolerance 30 --angle-tolerance 20"
     job = f"--width {mm} --films new/{seed} --separation c:gray3 --separation a:gray1"
-    result = run(*options.split(), *job.split(), *inks)
+    result = run(*options.split(), *job.split(), f"--use={use}", *inks)
     assert result.returncode == 0, (seed, result.stderr)
     steps = re.findall(r"\((-?\d+), (-?\d+)\) +\d+ px", result.stdout.split(f"SET {use}:")[1])
 
@@ -131,6 +132,14 @@ def check_random_job(seed):
         sides.append([row[:margin] + row[-margin:] for row in film])
 
     assert sides[0] == sides[1] and sides[0][margin // 2][margin // 2] == "0", seed
+
+    # Keeping the set's steps, in any order, gives its films again.
+    films = {path: path.read_bytes() for path in Path(f"new/{seed}").iterdir()}
+    shutil.rmtree(f"new/{seed}")
+    keeps = [f"--keep={name}:{x},{y}" for name, (x, y) in zip("abc", steps)]
+    again = run(*options.split(), *job.split(), *rng.sample(keeps, 3), *inks)
+    assert re.findall(r"^(SET \d+|REJECTED|Only)", again.stdout, re.M) == ["SET 1"], seed
+    assert all(path.read_bytes() == film for path, film in films.items()), seed
 
 
 def check_clashes():
