@@ -42,6 +42,9 @@ pub fn Tolerance.allows(self, ink: Ink, screen: Screen) -> Bool {
 // Returns the grids that an ink may be given. A kept ink has just its own, if that's near enough.
 pub fn candidates(ink: Ink, tolerance: Tolerance, count: Int) -> Nearby {
   require count >= 0
+  claim every grid in result.grids {
+    tolerance.allows(ink, grid.screen) and ink.may_use(grid.screen)
+  }
 
   screen = ink.kept else return nearby(ink, tolerance, count)
   if not tolerance.allows(ink, screen) { return Nearby { grids: [], has_more: false } }

@@ -19,6 +19,8 @@ pub data Ink {
   kept: Screen? = none,
 }
 
+pub spec fn Ink.may_use(self, screen: Screen) -> Bool { @kept is none or @kept == screen }
+
 pub table Problem | message: Str {
   bad_form        | "write an ink as NAME:SPACING:ANGLE or NAME:SPACING:ANGLE:COLOR, as in cyan:45lpi:15"
   bad_name        | "the ink needs a name, with no control characters"

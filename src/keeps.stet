@@ -24,6 +24,20 @@ fn parse_step(text: Str) -> Screen? {
   if x == 0 and y == 0 { none } else { Screen { x, y } }
 }
 
+// Whether each word's ink is kept on that word's step, and no other ink is kept.
+pub spec fn are_kept_by(wanted: [Ink], words: [Text]) -> Bool {
+  every word in words {
+    any ink in wanted { is_kept_by(ink, word) }
+  }
+    and every ink in wanted {
+      ink.kept is none or any word in words { is_kept_by(ink, word) }
+    }
+}
+
+spec fn is_kept_by(ink: Ink, word: Str) -> Bool {
+  parse(word) returns keep and ink.name == keep.name and ink.kept == keep.screen
+}
+
 // Keeps the ink that `word` names on its step.
 pub fn apply(word: Str, edit wanted: List<Ink>) {
   keep = parse(word)

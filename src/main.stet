@@ -157,6 +157,8 @@ fn save_films(job: Job, plan: Plan, options: Options) {
       and identical(film.separation, source.separation)
       and plan.recommended.get((options.set_number else 1) - 1) is some(ranked)
       and ranked.approved.set.get(source.ink) == film.dot.screen
+      and plan.request.inks.get(source.ink) is some(ink)
+      and ink.may_use(film.dot.screen)
   }
 
   number = options.chosen_set()
@@ -234,6 +236,7 @@ fn request_of(options: Options) -> Request {
   }
 
   claim if succeeds { are_read_from(result.inks, options.inks, options.dpi) }
+  claim if succeeds { keeps.are_kept_by(result.inks, options.keeps) }
 
   var wanted = List<inks.Ink>()
   for word in options.inks {
@@ -244,7 +247,10 @@ fn request_of(options: Options) -> Request {
     wanted.push(ink)
   }
 
-  for word in options.keeps {
+  for at, word in options.keeps {
+    invariant are_read_from(wanted, options.inks, options.dpi)
+    invariant keeps.are_kept_by(wanted, options.keeps[..at])
+
     keeps.apply(word, edit wanted) catch problem {
       fail Failure { trouble: :bad_request, message: "--keep {word}: {problem.message}" }
     }
@@ -269,7 +275,8 @@ fn request_of(options: Options) -> Request {
 
 spec fn are_read_from(wanted: [inks.Ink], words: [Text], dpi: beats.Dpi) -> Bool {
   wanted.size == words.size and every at, word in words {
-    inks.parse(word, dpi) returns ink and identical(ink, wanted[at])
+    inks.parse(word, dpi) returns ink
+      and identical(inks.Ink { ..ink, kept: wanted[at].kept }, wanted[at])
   }
 }
 

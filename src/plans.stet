@@ -37,12 +37,15 @@ pub type Plan {
   claim @has_untried_grids == @request.inks.any(ink => @request.leaves_out_grids(ink))
 
 // Whether `set` has one screen for each ink, in the inks' order, and within that ink's tolerances.
+// A kept ink's has to be the one that it's kept on.
 spec fn Request.is_met_by(self, set: [Screen]) -> Bool {
-  set.size == @inks.size and every at, screen in set { @tolerance.allows(@inks[at], screen) }
+  set.size == @inks.size and every at, screen in set {
+    @tolerance.allows(@inks[at], screen) and @inks[at].may_use(screen)
+  }
 }
 
 spec fn Request.leaves_out_grids(self, ink: Ink) -> Bool {
-  grids.candidates(ink, @tolerance, @grid_count).has_more
+  ink.kept is none and grids.nearby(ink, @tolerance, @grid_count).has_more
 }
 
 spec fn have_distinct_names(wanted: [Ink]) -> Bool {
@@ -52,7 +55,9 @@ spec fn have_distinct_names(wanted: [Ink]) -> Bool {
 }
 
 spec fn Request.has_grid_for(self, ink: Ink) -> Bool {
-  grids.candidates(ink, @tolerance, @grid_count).grids.size > 0
+  if ink.kept is some(screen) { return @tolerance.allows(ink, screen) }
+
+  grids.nearby(ink, @tolerance, @grid_count).grids.size > 0
 }
 
 pub type Refusal = repeated_name(Text) | too_many_sums | no_grid(name: Text, is_kept: Bool)
@@ -87,7 +92,10 @@ pub fn make(request: Request) -> Plan {
     invariant every done in request.inks[..at] { request.has_grid_for(done) }
     invariant choices.size == at
     invariant every done, options in choices {
-      every grid in options { request.tolerance.allows(request.inks[done], grid.screen) }
+      every grid in options {
+        request.tolerance.allows(request.inks[done], grid.screen)
+          and request.inks[done].may_use(grid.screen)
+      }
     }
 
     nearby = grids.candidates(ink, request.tolerance, request.grid_count)
