@@ -60,6 +60,14 @@ spec fn Request.has_grid_for(self, ink: Ink) -> Bool {
   grids.nearby(ink, @tolerance, @grid_count).grids.size > 0
 }
 
+spec fn Request.keeps_all_of(self, set: [Screen]) -> Bool {
+  set.size == @inks.size and every at, ink in @inks { ink.kept == set[at] }
+}
+
+spec fn Plan.has_only(self, set: [Screen]) -> Bool {
+  @recommended.size == 1 and @recommended[0].approved.set == set and @rejected is none
+}
+
 pub type Refusal = repeated_name(Text) | too_many_sums | no_grid(name: Text, is_kept: Bool)
 
 pub fn make(request: Request) -> Plan {
@@ -74,6 +82,13 @@ pub fn make(request: Request) -> Plan {
     fails Refusal.no_grid(_, _)
   } else {
     succeeds
+  }
+
+  // If all of a passing set's steps are kept, the plan has just that set.
+  claim every set: List<Screen> {
+    if succeeds and request.keeps_all_of(set) and beats.has_no_coarse_beat(set, request.test) {
+      result.has_only(set)
+    }
   }
 
   // The plan has every set that the search kept, and knows if the search stopped early.
@@ -92,6 +107,10 @@ pub fn make(request: Request) -> Plan {
     invariant every done in request.inks[..at] { request.has_grid_for(done) }
     invariant choices.size == at
     invariant every done, options in choices {
+      request.inks[done].kept is none or options.size == 1
+    }
+
+    invariant every done, options in choices {
       every grid in options {
         request.tolerance.allows(request.inks[done], grid.screen)
           and request.inks[done].may_use(grid.screen)
@@ -105,6 +124,10 @@ pub fn make(request: Request) -> Plan {
   }
 
   nearest = choices.map(options => options[0].screen)
+  prove every set: List<Screen> {
+    if request.keeps_all_of(set) { nearest == set }
+  }
+
   outcome = search.best_sets(choices, request.test, request.set_count, request.search_time)
   Plan {
     request,

@@ -32,6 +32,12 @@ pub fn best_sets(choices: [Choices], test: Test, count: Count, time: Duration) -
   claim every ranked in result.best { beats.has_no_coarse_beat(ranked.approved.set, test) }
   claim every ranked in result.best { is_chosen_from(ranked.approved.set, choices) }
 
+  // If there's only one set to choose, and it passes, it's never missed.
+  claim if choices.all(grids => grids.size == 1)
+      and beats.has_no_coarse_beat(choices.map(grids => grids[0].screen), test) {
+    result.best.size == 1 and not result.is_cut_short
+  }
+
   deadline = Clock.monotonic() + time
   var search = Search {
     test,
@@ -41,8 +47,14 @@ pub fn best_sets(choices: [Choices], test: Test, count: Count, time: Duration) -
     set: choices.map(grids => grids[0].screen),
   }
 
-  open = List.filled_by(choices.size, ink => Open { ink, grids: choices[ink] })
-  search.complete(open, Sieve(test), 0)
+  if choices.all(grids => grids.size == 1) {
+    // There's nothing to search for, so the sieve's floats get no say.
+    search.offer(choices.sum(grids => grids[0].drift))
+  } else {
+    open = List.filled_by(choices.size, ink => Open { ink, grids: choices[ink] })
+    search.complete(open, Sieve(test), 0)
+  }
+
   Outcome { best: search.best, is_cut_short: search.is_cut_short }
 }
 

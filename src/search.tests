@@ -88,7 +88,9 @@ test "so it does for three inks at every order" {
 
 test "a near cancellation that the sieve can't see is still refused" {
   steps: List<Int> = [14_998, 14_999, 15_000]
-  choices = steps.map(x => Choices([Grid { screen: Screen { x, y: 0 }, drift: 0 }]))
+  copies = each(1, 2)  // The sieve is only used if there's a choice.
+  choices =
+    steps.map(x => Choices(List.filled(copies, Grid { screen: Screen { x, y: 0 }, drift: 0 })))
 
   // The pairs beat at 2.25e8 pixels, and all three at 1.69e12. This limit is 1e11.
   expect best_sets(choices, Test { dpi: 254, limit: 10_000_000_000, order: 3 }, 1, 1h).best.size
