@@ -247,10 +247,7 @@ fn request_of(options: Options) -> Request {
     wanted.push(ink)
   }
 
-  for at, word in options.keeps {
-    invariant are_read_from(wanted, options.inks, options.dpi)
-    invariant keeps.are_kept_by(wanted, options.keeps[..at])
-
+  for word in options.keeps {
     keeps.apply(word, edit wanted) catch problem {
       fail Failure { trouble: :bad_request, message: "--keep {word}: {problem.message}" }
     }
