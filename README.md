@@ -17,6 +17,7 @@ An ink is `NAME:SPACING:ANGLE`, with an optional `:COLOR` for the proof. The spa
 | `--order N` | how many frequencies a tested sum may have, from 2 to 8. Longer sums make fainter bands | 3 |
 | `--spacing-tolerance PERCENT` | how much a spacing may change | 10 |
 | `--angle-tolerance DEGREES` | how much an angle may change | 5 |
+| `--keep INK:X,Y` | the step of a screen that you've already burned. Repeat it for other inks | none kept |
 | `--sets N` | how many sets to recommend | 3 |
 | `--beats N` | how many beats, and exact cancellations, to list for a set | 3 |
 | `--grids N` | how many of each ink's nearest grids to try | 2000 |
@@ -66,10 +67,21 @@ After the usual report and proof, that prints:
     The film for black, from SET 1, is in out/film-2.png: 600 by 450 px.
 
 - A **separation** shows where one ink goes: black is solid ink, and white or transparent is bare paper. It's a PGM (P2 or P5), or an 8- or 16-bit PNG with only gray pixels, no palette and no interlacing. A job's separations all have one size, of up to 100 million pixels. An ink without one is still tested for bands, but gets no film.
-- A **film** is a black-and-white PNG with one pixel for each of the printer's, so print it at 100%. It's numbered by its ink's place among all the inks. Its half-inch margin has four registration crosses, and the ink's number, name and step. The picture can be up to 30,000 pixels on a side.
+- A **film** is a black-and-white PNG with one pixel for each of the printer's, so print it at 100%. It's numbered by its ink's place among all the inks. Its half-inch margin has four registration crosses, and the ink's number, name and step. The picture can be up to 30,000 pixels on a side, and the whole film up to 40,000.
 - A request is refused, with nothing written, if a film or the proof would replace a separation, or each other.
 
 Four A3 films at 600 dpi take about 5 s on four cores.
+
+## Keeping screens that you've burned
+To add yellow to three screens that you have, give the steps from their films' labels, with no brackets or spaces:
+
+    tmp/halftone --dpi 600 --keep cyan:13,4 --keep magenta:3,15 --keep black:11,10 \
+      cyan:40lpi:15 magenta:40lpi:75 black:40lpi:45 yellow:40lpi:0
+
+- Every set then has those steps, including a REJECTED one. Only the other inks are searched, and `--grids` only limits those.
+- A step is in printer pixels, so give the `--dpi` that its film was made at.
+- A kept ink still has its spacing and angle, and its row and drift are measured from those. If its step is outside your tolerances, you get a message and no sets: correct the ink or the step, or widen them.
+- **To make a lost film again,** repeat its job with every ink kept, and without `--use`. That set is now SET 1, and gives the same films. It still has to pass the test for bands.
 
 ## What's proved, and what's tested
 Proved, for every input on which the code gives an answer:
@@ -78,24 +90,26 @@ Proved, for every input on which the code gives an answer:
 - **No coarse bands.** A set passes the test exactly when no sum of two inks or more, up to `--order`, makes bands further apart than `--limit` on the printer's pixels. No such sum is skipped, and nothing is rounded. Only sets that pass are recommended, and a rejected set does fail.
 - **Exact or near.** A sum is classed as cancelling exactly only if it's zero or whole cycles for each pixel, and as nearly cancelling only if it isn't.
 - **Your inks, your tolerances.** A recommended or rejected set has one screen for each ink, in your order, and each screen passed the tolerance check for its own ink. That check is in floats. It's proved to keep a spacing within your tolerance, give or take a millionth of a pixel. That it measures angles correctly is only tested.
-- **No needless refusal.** Once a request has been read, it's refused only for too many sums, a repeated name or an ink for which no grid was found, in that order. Counting the sums and finding the grids are only tested.
+- **Kept steps.** An ink that you keep has exactly its step in every recommended or rejected set, and no other ink is kept. It's never the reason for a warning that grids were left out. If you keep every ink within its tolerances, and that set passes, it's SET 1 and the only set.
+- **No needless refusal.** Once a request has been read, it's refused only for too many sums, a repeated name or an ink for which no grid was found, in that order. A kept ink has none only if its step is outside the tolerances. Counting the sums and finding the grids are only tested.
 
 These proofs stop at the sets, cells and beats that the report and the image are made from. They start at the request, which is proved to hold the options that you gave, and your inks as they were read. It's proved that the plan is made from that request, and that the report and the image are made from that plan. That they're then printed and saved is only tested.
 
 Proved of films, in the same way:
 - **Exact tones.** In every dot, a flat tone inks its rounded share of the pixels, nearest first. A darker tone never loses a pixel that a lighter one inks. Bare paper gets no specks, and solid ink no holes.
-- **The chosen screens, with no seam.** Each film is made with its own ink's screen from the recommended set that you chose. Pixels of one tone that are whole steps apart are inked alike.
+- **The chosen screens, with no seam.** Each film is made with its own ink's screen from the recommended set that you chose, which for a kept ink is the one that you kept. Pixels of one tone that are whole steps apart are inked alike.
 - **Register.** A job's films have one layout, so their pictures and crosses are in the same places. No cross or label touches the picture, and no label touches a cross.
-- **Sizes.** The picture's sides and the margin are rounded exactly, and a size is only refused if it's out of range. That your `--width` and `--dpi` reach that calculation is only tested.
+- **Sizes.** The picture's sides and the margin are rounded exactly, and a picture's size is only refused if it's out of range. No job is accepted whose films have a side over 40,000 pixels. That smaller films aren't refused, and that your `--width` and `--dpi` reach those calculations, are only tested.
 
 These start at the separations as they were read, and stop at a film's pixels.
 
 Only tested:
 - **That you get the nearest sets that pass.** Finding each ink's grids, and the search, are compared with trying everything on small cases, at every order. So is the search's shortcut, with the limit right at a set's slowest beat. It's proved that if any ink had grids left out, or the search stopped early, the plan that the report is written from says so. Noticing those, and printing the warnings, is tested.
-- **Reading** the command line and each ink, and the default limit.
+- **Reading** the command line, each ink and each kept step, and the default limit.
 - **The report:** listing each beat once, slowest first, and all the printed text with its rounded measures. test/audit.py recomputes the built program's reports in Python, with their ranking and the inks behind each beat.
 - **The image.** A test compares every pixel of six patches and their swatches with their sets, and test/audit.py measures the bands in two. That it's given your `--dpi` is proved, and that the file records it is tested.
 - **Separations and film files:** reading each separation, matching it to its ink, finding the tone under each pixel, the shapes of the crosses and labels, and writing the PNG. test/films.py recomputes every pixel of the pictures of 60 random jobs in Python.
+- **That a film made again is the same file.** Its screen is proved to be the same, and test/films.py makes those 60 jobs' films again with every ink kept, and compares their bytes.
 - **That no separation, film or proof is replaced by another,** through links and other spellings. It's proved that the report isn't printed, and nothing is saved, until the job's checks have passed.
 
 Checked on every run: that the options, spacings and angles are in range, that a film's dots have x² + y² pixels each, and, wherever it isn't proved, that no arithmetic overflows.
