@@ -84,33 +84,32 @@ To add yellow to three screens that you have, give the steps from their films' l
 - **To make a lost film again,** repeat its job with every ink kept, and without `--use`. That set is now SET 1, and gives the same films. It still has to pass the test for bands.
 
 ## What's proved, and what's tested
-Proved, for every input on which the code gives an answer:
+Proved of sets, whenever the program gives an answer:
 - **No seam.** Every screen repeats at its own step, its tile, the common cell and the common tile. No cell or tile is empty, and a tile is upright.
-- **Nothing smaller.** No shorter shift than the common cell's step leaves every ink's pixels the same, and no narrower upright square than a tile does. This is about the inks' screens, and not their colors: inks of one color might look alike sooner.
-- **No coarse bands.** A set passes the test exactly when no sum of two inks or more, up to `--order`, makes bands further apart than `--limit` on the printer's pixels. No such sum is skipped, and nothing is rounded. Only sets that pass are recommended, and a rejected set does fail.
-- **Exact or near.** A sum is classed as cancelling exactly only if it's zero or whole cycles for each pixel, and as nearly cancelling only if it isn't.
-- **Your inks, your tolerances.** A recommended or rejected set has one screen for each ink, in your order, and each screen passed the tolerance check for its own ink. That check is in floats. It's proved to keep a spacing within your tolerance, give or take a millionth of a pixel. That it measures angles correctly is only tested.
-- **Kept steps.** An ink that you keep has exactly its step in every recommended or rejected set, and no other ink is kept. It's never the reason for a warning that grids were left out. If you keep every ink within its tolerances, and that set passes, it's SET 1 and the only set.
-- **No needless refusal.** Once a request has been read, it's refused only for too many sums, a repeated name or an ink for which no grid was found, in that order. A kept ink has none only if its step is outside the tolerances. Counting the sums and finding the grids are only tested.
+- **Nothing smaller.** The screens don't all repeat at any shorter shift than the common cell's step, or in a narrower upright square than a tile. That's for dots of the size that the proof image shows. Other tones, or inks of one color, might look alike sooner.
+- **No coarse bands.** A set passes exactly when no sum of two inks or more, up to `--order`, makes bands further apart than `--limit` on the printer's pixels. No such sum is skipped, and nothing is rounded. Every recommended set passes, and a rejected set does fail.
+- **Exact or near.** A sum counts as cancelling exactly if it comes to zero or to whole cycles for each pixel, and otherwise as nearly cancelling.
+- **Your inks, your tolerances.** A recommended or rejected set has one screen for each ink, in your order. Each screen's spacing is within your tolerance, give or take a millionth of a pixel. Its angle has been checked too, but that the check measures angles correctly is only tested.
+- **Kept steps.** An ink that you keep has exactly its step in every recommended or rejected set, and never causes the warning that grids were left out. If you keep every ink within its tolerances, and that set passes, it's SET 1 and the only set.
+- **No needless refusal.** Once your options, inks and any films have been accepted, a request is only refused for too many sums, a repeated name or an ink with no grid, in that order. A kept ink has no grid only if its step is outside the tolerances. Counting the sums and finding the grids are only tested.
 
-These proofs stop at the sets, cells and beats that the report and the image are made from. They start at the request, which is proved to hold the options that you gave, and your inks as they were read. It's proved that the plan is made from that request, and that the report and the image are made from that plan. That they're then printed and saved is only tested.
+Proved of films:
+- **Exact tones.** In every dot, a flat tone inks its rounded share of the pixels, from the center out. A darker tone never loses a pixel that a lighter one inks. Bare paper gets no specks, and solid ink no holes.
+- **The chosen screens, with no seam.** Each film has its own ink's screen from the recommended set that you chose. For a kept ink, that's the step that you gave. Pixels of one tone that are whole steps apart are inked alike.
+- **Register.** The films from one run have one size, with their pictures and crosses in the same places. Nothing compares them with films from an earlier run. No cross or label touches the picture, and no label touches a cross.
+- **Sizes.** The picture's sides and the margin are rounded exactly, and no film has a side over 40,000 pixels. That sizes within the limits are accepted, and that it's your `--width` and `--dpi` that are used, are only tested.
 
-Proved of films, in the same way:
-- **Exact tones.** In every dot, a flat tone inks its rounded share of the pixels, nearest first. A darker tone never loses a pixel that a lighter one inks. Bare paper gets no specks, and solid ink no holes.
-- **The chosen screens, with no seam.** Each film is made with its own ink's screen from the recommended set that you chose, which for a kept ink is the one that you kept. Pixels of one tone that are whole steps apart are inked alike.
-- **Register.** A job's films have one layout, so their pictures and crosses are in the same places. No cross or label touches the picture, and no label touches a cross.
-- **Sizes.** The picture's sides and the margin are rounded exactly, and a picture's size is only refused if it's out of range. No job is accepted whose films have a side over 40,000 pixels. That smaller films aren't refused, and that your `--width` and `--dpi` reach those calculations, are only tested.
-
-These start at the separations as they were read, and stop at a film's pixels.
+These proofs begin once your options, inks and separations have been read. They end at the sets, cells and beats that the report and the image are made from, and at a film's pixels. So all reading, printing and saving is only tested.
 
 Only tested:
-- **That you get the nearest sets that pass.** Finding each ink's grids, and the search, are compared with trying everything on small cases, at every order. So is the search's shortcut, with the limit right at a set's slowest beat. It's proved that if any ink had grids left out, or the search stopped early, the plan that the report is written from says so. Noticing those, and printing the warnings, is tested.
-- **Reading** the command line, each ink and each kept step, and the default limit.
+- **That you get the nearest sets that pass,** or a warning that the search left some out. Finding each ink's grids, and the search, are compared with trying everything on small cases, at every order.
+- **Reading** the command line, each ink and each kept step, and working out the default limit.
 - **The report:** listing each beat once, slowest first, and all the printed text with its rounded measures. test/audit.py recomputes the built program's reports in Python, with their ranking and the inks behind each beat.
-- **The image.** A test compares every pixel of six patches and their swatches with their sets, and test/audit.py measures the bands in two. That it's given your `--dpi` is proved, and that the file records it is tested.
-- **Separations and film files:** reading each separation, matching it to its ink, finding the tone under each pixel, the shapes of the crosses and labels, and writing the PNG. test/films.py recomputes every pixel of the pictures of 60 random jobs in Python.
-- **That a film made again is the same file.** Its screen is proved to be the same, and test/films.py makes those 60 jobs' films again with every ink kept, and compares their bytes.
-- **That no separation, film or proof is replaced by another,** through links and other spellings. It's proved that the report isn't printed, and nothing is saved, until the job's checks have passed.
+- **The image,** and the resolution that it records. A test compares every pixel of six patches and their swatches with their sets, and test/audit.py measures the bands in two.
+- **Separations and film files:** reading each separation, matching it to its ink, finding the tone under each pixel, and saving each film under its ink's number. test/films.py recomputes every pixel of the pictures of 60 random jobs in Python.
+- **A film's marks:** the shape of its crosses, and the wording of its label, including the step that you copy for `--keep`.
+- **That a film made again is the same file.** Its screen is proved to be the same. test/films.py makes those 60 jobs' films again with every ink kept, and compares their bytes.
+- **That no film or proof replaces a separation, or each other,** through links and other spellings, and that such a request is refused before anything is printed or saved.
 
 Checked on every run: that the options, spacings and angles are in range, that a film's dots have x² + y² pixels each, and, wherever it isn't proved, that no arithmetic overflows.
 
