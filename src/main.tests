@@ -598,3 +598,18 @@ test "a whole kept set with coarse bands gets no films" with scenarios {
     expect titles(request) == ["REJECTED"] and read_file_bytes("film-1.png") is none
   })
 }
+
+const burned = "--dpi 600 --keep cyan:13,4 --keep magenta:3,15 --keep black:11,10 "
+  + "cyan:40lpi:15 magenta:40lpi:75 yellow:40lpi:0 black:40lpi:45"
+
+test "a new ink in black's old place doesn't replace black's film" with scenarios {
+  with_separations(() => {
+    write_file("out/film-3.png", "the black film\n")
+    result =
+      run_command("--sets 1 --beats 1 --width 25.4 --films out --separation yellow:t.pgm {burned}")
+    expect result.exit_code == 2 and result.stdout == ""
+    expect result.stderr.contains("out/film-3.png") and result.stderr.contains("--replace")
+    expect read_file_bytes("out/film-3.png") == "the black film\n".bytes
+    expect read_file_bytes("halftone-proof.png") is none
+  })
+}
