@@ -35,12 +35,14 @@ data Options {
   width: Length? = none,  // how wide the picture is on the films
   set_number: search.Count? = none,  // which recommended set the films use (default: 1)
   films: cli.File?,  // where to save the films (default: here)
+  may_replace: Bool = false,  // let the films replace files that have their names
 }
   where inks.size >= 2, "give at least two inks, as in cyan:45lpi:15 black:45lpi:45",
     separations.size == 0 or width is not none, "--separation needs --width",
     separations.size > 0 or width is none, "--width needs a --separation",
     separations.size > 0 or set_number is none, "--use needs a --separation",
-    separations.size > 0 or films is none, "--films needs a --separation"
+    separations.size > 0 or films is none, "--films needs a --separation",
+    separations.size > 0 or not may_replace, "--replace needs a --separation"
 
 Options is cli.Cli {
   inks as "INK",
@@ -51,7 +53,8 @@ Options is cli.Cli {
   separations as "--separation INK:FILE",
   width as "--width MM",
   set_number as "--use N",
-  films as "--films FOLDER"
+  films as "--films FOLDER",
+  may_replace as "--replace"
 }
 
 fn Options.chosen_set(self) -> search.Count { @set_number else 1 }
@@ -67,6 +70,8 @@ table Trouble | exit_code: u8 {
 data Failure { trouble: Trouble, message: Text }
 
 fn main() -> u8 {
+  claim never uses files except [run]
+
   options = cli.read<Options>("halftone") catch e { return cli.report(e) }
   run(options) catch failure {
     io.report(failure.trouble.exit_code, "halftone: {system.unquoted_line(failure.message)}")
@@ -99,6 +104,12 @@ fn run(options: Options) -> u8 {
   claim before print(_) { job_of returned _ }
   claim before io.save(_, _, _) { job_of returned _ }
   claim before io.make_folders(_, _) { job_of returned _ }
+
+  // Without --replace, only the proof is saved in a way that could replace something.
+  claim never uses files except [files.read, io.make_folders, io.save_new, io.save]
+  claim before io.save(saved, _, _) {
+    options.may_replace or (last proof_path(options) returned named and identical(saved, named))
+  }
 
   // At any other resolution, the proof would print at the wrong size.
   claim before pictures.Picture.png(_, dpi) { dpi == options.dpi }

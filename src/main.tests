@@ -1,3 +1,4 @@
+import sim
 import server/scenarios { CommandResult, read_file_bytes, run_command, write_file }
 import ./layouts { Layout }
 import ./pgm
@@ -310,6 +311,8 @@ test "a bad request for films exits with 2, names what's at fault and writes not
     ("--width 25.4", "--width needs a --separation"),
     ("--use 1", "--use needs a --separation"),
     ("--films .", "--films needs a --separation"),
+    ("--replace", "--replace needs a --separation"),
+    ("--width 25.4 --separation teal:t.pgm --replace=true", "--replace"),
   )
 
   with_separations(() => {
@@ -611,5 +614,56 @@ test "a new ink in black's old place doesn't replace black's film" with scenario
     expect result.stderr.contains("out/film-3.png") and result.stderr.contains("--replace")
     expect read_file_bytes("out/film-3.png") == "the black film\n".bytes
     expect read_file_bytes("halftone-proof.png") is none
+  })
+}
+
+const both_films = "--width 5 --films out --separation black:b.pgm --separation teal:t.pgm {duo}"
+
+test "whichever films' names are taken, the first is named and nothing is written" with scenarios {
+  taken: List<Int> = each([1], [2], [1, 2])
+  below = each("", "/in-a-folder")
+  outcome = each("", "--limit 1", "--use 3", "--angle-tolerance 0")  // Only the first gets films.
+  with_separations(() => {
+    for number in taken { write_file("out/film-{number}.png{below}", "old") }
+    result = run_command("{outcome} {both_films}")
+    expect result.exit_code == 2 and result.stdout == "" and result.stderr.contains("--replace")
+    expect result.stderr.contains("out/film-{taken[0]}.png") and result.stderr.count("film-") == 1
+    expect read_file_bytes("halftone-proof.png") is none
+    for number in 1..=2 {
+      left = read_file_bytes("out/film-{number}.png{if taken.has(number) { below } else { "" }}")
+      expect if taken.has(number) { left == "old".bytes } else { left is none }
+    }
+  })
+}
+
+test "making the same films again needs --replace too" with scenarios {
+  with_separations(() => {
+    first = run_command(both_films)
+    expect first.exit_code == 0 and run_command(both_films).exit_code == 2
+    expect run_command("--replace {both_films}") == first
+  })
+}
+
+test "a film that another run saves in the meantime isn't replaced either" with scenarios {
+  operation = each(1..=150)
+  with_separations(() => {
+    (result, was_free) = sim.pause_at_file_operation(
+      operation,
+      1m,
+      () => run_command("--width 5 --separation a:t.pgm --dpi 50 --sets 1 a:9lpi:0 b:9lpi:45"),
+      _ => {
+        is_free = read_file_bytes("film-1.png") is none
+        if is_free { write_file("film-1.png", "theirs") }
+        is_free
+      },
+    )
+
+    if operation == 150 { expect was_free is none }  // So no operation was left out.
+    if was_free == true {
+      expect read_file_bytes("film-1.png") == "theirs".bytes
+      expect result.exit_code == if result.stdout == "" { 2 } else { 3 }
+    } else {
+      expect result.exit_code == 0
+    }
   })
 }
