@@ -26,7 +26,8 @@ An ink is `NAME:SPACING:ANGLE`, with an optional `:COLOR` for the proof. The spa
 | `--separation INK:FILE` | an ink's gray picture, to make a film of. Repeat it for other inks | no films |
 | `--width MM` | how wide the picture is on the films | required for films |
 | `--use N` | which recommended set the films use | 1 |
-| `--films FOLDER` | where to save the films, replacing old ones. It's made if it's missing | here |
+| `--films FOLDER` | where to save the films. It's made if it's missing | here |
+| `--replace` | that the films may replace files that have their names | nothing replaced |
 
 It exits with 0 if it recommends a set, 1 if it found none or fewer than `--use`, 2 for a bad request, and 3 if it couldn't write its output.
 
@@ -68,7 +69,8 @@ After the usual report and proof, that prints:
 
 - A **separation** shows where one ink goes: black is solid ink, and white or transparent is bare paper. It's a PGM (P2 or P5), or an 8- or 16-bit PNG with only gray pixels, no palette and no interlacing. A job's separations all have one size, of up to 100 million pixels. An ink without one is still tested for bands, but gets no film.
 - A **film** is a black-and-white PNG with one pixel for each of the printer's, so print it at 100%. It's numbered by its ink's place among all the inks. Its half-inch margin has four registration crosses, and the ink's number, name and step. The picture can be up to 30,000 pixels on a side, and the whole film up to 40,000.
-- A request is refused, with nothing written, if a film or the proof would replace a separation, or each other.
+- A request is refused, with nothing written, if anything already has the name of one of its films. Choose another folder, or give `--replace` once you've checked the old film's label: if you've added or moved an ink, it may be another ink's.
+- Even with `--replace`, a request is refused if a film or the proof would replace a separation, or each other.
 
 Four A3 films at 600 dpi take about 5 s on four cores.
 
@@ -81,7 +83,7 @@ To add yellow to three screens that you have, give the steps from their films' l
 - Every set then has those steps, including a REJECTED one. Only the other inks are searched, and `--grids` only limits those.
 - A step is in printer pixels, so give the `--dpi` that its film was made at.
 - A kept ink still has its spacing and angle, and its row and drift are measured from those. If its step is outside your tolerances, you get a message and no sets: correct the ink or the step, or widen them.
-- **To make a lost film again,** repeat its job with every ink kept, and without `--use`. That set is now SET 1, and gives the same films. It still has to pass the test for bands.
+- **To make a lost film again,** repeat its job with every ink kept, and without `--use`. That set is now SET 1, and gives the same films. It still has to pass the test for bands. Give only that film's separation, since remaking one that's still there needs `--replace`.
 
 ## What's proved, and what's tested
 Proved of sets, whenever the program gives an answer:
@@ -97,9 +99,10 @@ Proved of films:
 - **Exact tones.** In every dot, a flat tone inks its rounded share of the pixels, from the center out. A darker tone never loses a pixel that a lighter one inks. Bare paper gets no specks, and solid ink no holes.
 - **The chosen screens, with no seam.** Each film has its own ink's screen from the recommended set that you chose. For a kept ink, that's the step that you gave. Pixels of one tone that are whole steps apart are inked alike.
 - **Register.** The films from one run have one size, with their pictures and crosses in the same places. Nothing compares them with films from an earlier run. No cross or label touches the picture, and no label touches a cross.
+- **Nothing replaced unasked.** Without `--replace`, a film is only ever saved by a call that fails if its name is taken. The proof image is the only file that's saved any other way.
 - **Sizes.** The picture's sides and the margin are rounded exactly, and no film has a side over 40,000 pixels. That sizes within the limits are accepted, and that it's your `--width` and `--dpi` that are used, are only tested.
 
-These proofs begin once your options, inks and separations have been read. They end at the sets, cells and beats that the report and the image are made from, and at a film's pixels. So all reading, printing and saving is only tested.
+These proofs begin once your options, inks and separations have been read. They end at the sets, cells and beats that the report and the image are made from, and at a film's pixels. So reading, printing and the rest of saving are only tested.
 
 Only tested:
 - **That you get the nearest sets that pass,** or a warning that the search left some out. Finding each ink's grids, and the search, are compared with trying everything on small cases, at every order.
@@ -109,7 +112,7 @@ Only tested:
 - **Separations and film files:** reading each separation, matching it to its ink, finding the tone under each pixel, and saving each film under its ink's number. test/films.py recomputes every pixel of the pictures of 60 random jobs in Python.
 - **A film's marks:** the shape of its crosses, and the wording of its label, including the step that you copy for `--keep`.
 - **That a film made again is the same file.** Its screen is proved to be the same. test/films.py makes those 60 jobs' films again with every ink kept, and compares their bytes.
-- **That no film or proof replaces a separation, or each other,** through links and other spellings, and that such a request is refused before anything is printed or saved.
+- **That no film or proof replaces a separation, or each other,** through links and other spellings, and that such a request is refused before anything is printed or saved. The same goes for refusing a film whose name is taken.
 
 Checked on every run: that the options, spacings and angles are in range, that a film's dots have x² + y² pixels each, and, wherever it isn't proved, that no arithmetic overflows.
 

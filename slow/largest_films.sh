@@ -9,5 +9,5 @@ set -e
 "$PROGRAM" --dpi 600 --width 1270 --separation a:noise.pgm a:45lpi:15 b:45lpi:45 > out
 grep -q ': 30600 by 30600 px' out
 
-"$PROGRAM" --dpi 10000 --width 76.2 --separation a:noise.pgm a:1lpi:15 b:1lpi:45 > out
+"$PROGRAM" --replace --dpi 10000 --width 76.2 --separation a:noise.pgm a:1lpi:15 b:1lpi:45 > out
 grep -q ': 40000 by 40000 px' out

@@ -149,6 +149,7 @@ fn run(options: Options) -> u8 {
 fn job_of(options: Options, wanted: [inks.Ink]) -> Job? {
   job = jobs.load(options.separations, wanted, try options.width, options.dpi)
   check_outputs(job, options)
+  if not options.may_replace { check_names_are_free(job, options) }
   job
 }
 
@@ -157,9 +158,25 @@ fn check_outputs(job: Job, options: Options) {
   job.check_outputs([proof_path(options).display()] + film_paths)
 }
 
+fn check_names_are_free(job: Job, options: Options) {
+  for source in job.sources {
+    // A name that can't be looked up is left to `save_film`, which won't replace it either.
+    is_taken = io.exists(film_path(options, source)) catch _ { false }
+    if is_taken {
+      fail jobs.Mistake {
+        message: "{film_path_text(options, source)} already exists: change --films, or give "
+          + "--replace to save over it",
+      }
+    }
+  }
+}
+
 fn save_films(job: Job, plan: Plan, options: Options) {
+  claim if not options.may_replace { io.save never called }
+  claim never uses files except [files.read, io.make_folders, save_film]
+
   // Each file holds its own ink's film, in the job's one layout, on that ink's screen in the set.
-  claim before io.save(path, bytes, _) {
+  claim before save_film(path, bytes, _) {
     last film_path(_, source) returned named
       and identical(path, named)
       and last Film.png(film) returned file
@@ -188,7 +205,7 @@ fn save_films(job: Job, plan: Plan, options: Options) {
     name = plan.request.inks[source.ink].name
     film =
       Film(job.layout, source.separation, chosen.approved.set[source.ink], source.ink + 1, name)
-    io.save(film_path(options, source), film.png()) catch e {
+    save_film(film_path(options, source), film.png(), options.may_replace) catch e {
       fail Failure { trouble: :not_written, message: "can't save the film for {name}: {e}" }
     }
 
@@ -197,6 +214,14 @@ fn save_films(job: Job, plan: Plan, options: Options) {
       "The film for {name}, from SET {number}, is in {film_path_text(options, source)}: {size}.\n"
     )
   }
+}
+
+// The name may have been taken since the job was accepted, as by another run.
+fn save_film(path: Path, file: [u8], may_replace: Bool) {
+  claim before io.save(saved, bytes, _) { may_replace and identical(saved, path) and bytes == file }
+  claim before io.save_new(saved, bytes, _) { identical(saved, path) and bytes == file }
+
+  if may_replace { io.save(path, file) } else { io.save_new(path, file) }
 }
 
 fn no_films(reason: Str) -> Failure {

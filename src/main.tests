@@ -241,11 +241,12 @@ test "an ink with no separation gets no film, and a file's name may have colons"
   })
 }
 
-test "a film has the chosen set's screen, and replaces an old one" with scenarios {
+test "a film has the chosen set's screen, and --replace saves it over an old one" with scenarios {
   with_separations(() => {
     write_file("out/film-1.png", "old")
-    expect run_command("--width 5.08 --use 2 --films out/ --separation teal:t.pgm {duo}").stdout
-      .ends_with("from SET 2, is in out/film-1.png: 360 by 330 px.\n")
+    expect run_command(
+      "--replace --width 5.08 --use 2 --films out/ --separation teal:t.pgm {duo}"
+    ).stdout.ends_with("from SET 2, is in out/film-1.png: 360 by 330 px.\n")
 
     layout = Layout { dpi: 300, width: 60, height: 30 }
     expect read_file_bytes("out/film-1.png")
@@ -347,7 +348,7 @@ test "if a film can't be saved, it lists just those that were, and exits with 3"
   with_separations(() => {
     write_file("out/film-2.png/in-the-way", "")
     result = run_command(
-      "--width 5 --films {folder} --separation teal:t.pgm --separation black:b.pgm {duo}"
+      "--replace --width 5 --films {folder} --separation teal:t.pgm --separation black:b.pgm {duo}"
     )
     expect result.exit_code == 3 and result.stderr.contains(message)
     expect result.stdout.starts_with(duo_report) and result.stdout.count("The film for") == saved
@@ -358,15 +359,17 @@ test "no film or proof may replace a separation, or each other" with scenarios {
   (file, arguments, message) = each(
     ("art/film-1.png", "--films art --separation teal:./art/../art/film-1.png", "film-1.png"),
     ("film-2.png", "--separation teal:film-2.png --separation black:b.pgm", "film-2.png"),
+    ("film-1.png", "--separation teal:t.pgm --separation black:film-1.png", "separation film-1"),
     ("halftone-proof.png", "--separation teal:./halftone-proof.png", "halftone-proof.png"),
     ("t.pgm", "--proof /here/t.pgm --separation teal:t.pgm", "t.pgm"),
     ("t.pgm", "--films out --proof out/./film-1.png --separation teal:t.pgm", "out/film-1.png"),
   )
 
+  flag = each("", "--replace")
   with_separations(() => {
     write_file(file, ramp)
-    result = run_command("--width 25.4 {arguments} {duo}")
-    expect result.exit_code == 2 and result.stdout == ""
+    result = run_command("{flag} --width 25.4 {arguments} {duo}")
+    expect result.exit_code == 2 and result.stdout == "" and not result.stderr.contains("--replace")
     expect result.stderr.contains("would replace") and result.stderr.contains(message)
     expect read_file_bytes(file) == ramp.bytes and read_file_bytes("out/film-1.png") is none
   })

@@ -163,6 +163,20 @@ def check_clashes():
         assert "would replace" in result.stderr and sorted(os.listdir()) == before, arguments
 
 
+def check_taken_names():
+    """A link takes a film's name too, wherever it leads."""
+    Path("elsewhere").write_text("old")
+    job = "--dpi 300 a:30lpi:15 b:30lpi:45 --width 5 --separation a:gray --films taken".split()
+    for target in "../elsewhere", "missing", "film-1.png":
+        os.mkdir("taken")
+        os.symlink(target, "taken/film-1.png")
+        result = run(*job, "--proof", "taken/proof.png")
+        assert (result.returncode, result.stdout) == (2, ""), (target, result.stderr)
+        assert "--replace" in result.stderr and os.listdir("taken") == ["film-1.png"], target
+        assert run(*job, "--replace").returncode == 3 and Path("elsewhere").read_text() == "old"
+        shutil.rmtree("taken")
+
+
 def check_four_a3_films():
     rng = random.Random(0)
     Path("a3.png").write_bytes(png(7016, 9922, 8, 0, (b"\4" + rng.randbytes(7016)) * 9922))
@@ -180,3 +194,4 @@ for seed in range(60):
 
 check_four_a3_films()
 check_clashes()
+check_taken_names()
