@@ -670,3 +670,23 @@ test "a film that another run saves in the meantime isn't replaced either" with 
     }
   })
 }
+
+const caution = "wasn't made by this run, and may be from another set: check its label."
+
+test "after the films, it warns of the others in their folder" with scenarios {
+  with_tool(() => {
+    write_file("out/film-7.png", ramp)
+    for number in ["10", "2", "3", "04", "old"] { write_file("out/film-{number}.png", "old") }
+    report_alone = run_command("--sets 1 --beats 1 {burned}").stdout
+    expect run_command(
+      "--replace --sets 1 --beats 1 --width 25.4 --films out "
+        + "--separation yellow:out/film-7.png {burned}"
+    )
+      == CommandResult {
+        stdout: report_alone
+          + "The film for yellow, from SET 1, is in out/film-3.png: 1200 by 900 px.\n"
+          + "out/film-2.png {caution}\n"
+          + "out/film-10.png {caution}\n",
+      }
+  })
+}
