@@ -647,13 +647,15 @@ test "making the same films again needs --replace too" with scenarios {
   })
 }
 
+const small_job = "--width 5 --dpi 50 --sets 1 a:9lpi:0 b:9lpi:45"
+
 test "a film that another run saves in the meantime isn't replaced either" with scenarios {
   operation = each(1..=150)
   with_separations(() => {
     (result, was_free) = sim.pause_at_file_operation(
       operation,
       1m,
-      () => run_command("--width 5 --separation a:t.pgm --dpi 50 --sets 1 a:9lpi:0 b:9lpi:45"),
+      () => run_command("--separation a:t.pgm {small_job}"),
       _ => {
         is_free = read_file_bytes("film-1.png") is none
         if is_free { write_file("film-1.png", "theirs") }
@@ -688,5 +690,59 @@ test "after the films, it warns of the others in their folder" with scenarios {
           + "out/film-2.png {caution}\n"
           + "out/film-10.png {caution}\n",
       }
+  })
+}
+
+// The films come first, in numerical order. The rest only look like films.
+table Leftover  | file: Str                        | is_film: Bool {
+  first         | "film-1.png"                     | true
+  third         | "film-3.png"                     | true
+  ninth         | "film-9.png"                     | true
+  tenth         | "film-10.png"                    | true
+  hundredth     | "film-100.png"                   | true
+  past_any_int  | "film-99999999999999999999.png"  | true
+  further_still | "film-100000000000000000000.png" | true
+  zero          | "film-0.png"                     | false
+  padded        | "film-03.png"                    | false
+  signed        | "film-+3.png"                    | false
+  unnumbered    | "film-.png"                      | false
+  lettered      | "film-3a.png"                    | false
+  backup        | "film-3.png.bak"                 | false
+  prefixed      | "old-film-3.png"                 | false
+  deeper        | "old/film-3.png"                 | false
+}
+
+test "it warns of every other film, in order, and of nothing else" (leftovers: List<Leftover>)
+    with scenarios {
+  (option, folder) = each(("", ""), ("--films out/", "out/"))
+  with_separations(() => {
+    for leftover in leftovers { write_file("{folder}{leftover.file}", "old") }
+    result = run_command("{option} --separation b:t.pgm {small_job}")
+    expected = Leftover.all
+      .filter(leftover => leftover.is_film and leftovers.has(leftover))
+      .map(leftover => "{folder}{leftover.file} {caution}\n")
+    expect result.exit_code == 0
+    expect result.stdout.ends_with("film-2.png: 60 by 55 px.\n" + expected.join(""))
+  })
+}
+
+test "the run's proof and separations aren't other films, however they're spelled" with scenarios {
+  folder = each("out", "/here/out", "out/../out/.")
+  with_tool(() => {
+    for number in 3..=5 { write_file("out/film-{number}.png", ramp) }
+    result = run_command(
+      "--films out --proof {folder}/film-3.png --separation a:{folder}/film-5.png {small_job}"
+    )
+    expect result.exit_code == 0 and result.stdout.ends_with(" px.\nout/film-4.png {caution}\n")
+  })
+}
+
+test "a run that doesn't save all its films warns of no others" with scenarios {
+  (arguments, exit_code) = each(("--use 3", 1), ("", 3))
+  with_separations(() => {
+    write_file("out/film-2.png/in-the-way", "")
+    write_file("out/film-3.png", "old")
+    result = run_command("--replace {arguments} {both_films}")
+    expect result.exit_code == exit_code and not result.stdout.contains(caution)
   })
 }
