@@ -20,6 +20,7 @@
 13. Keeping all of a recommended set's steps, in the same job, makes it SET 1 and gives its films again, pixel for pixel.
 14. No film has a side over 40,000 pixels, margins included.
 15. No film replaces anything unless I give `--replace`. Rule 11 holds even then.
+16. A run that saves its films tells me of every other film in their folder.
 
 ## Other rules
 - The limit decides which sets pass, and those are ranked by how near they are to the spacings and angles that were asked for. A set whose frequencies cancel exactly may be recommended, with a warning.
@@ -48,5 +49,6 @@
 - With separations, an ink that has no grid also gets "no films". The folder is only made if there are films to put in it, and the proof may go in it too.
 - A film's name is taken by anything that has it, even a folder or a broken link, and the request is refused even if no set would have passed. If the name is only taken during the run, that film can't be saved, and the exit code is 3.
 - Films are saved in the inks' order, each whole or not at all, and the first that can't be saved ends the run. Even with `--replace`, a symbolic link under a film's name isn't followed or replaced, so that film can't be saved. Old films of inks that now have no separation are left alone.
+- Other films are found by their names alone, in lower case, and aren't opened. A link to the run's proof or a separation isn't one. If the folder can't be listed, a message says so, and the exit code is still 0.
 - On a disk that ignores case, a new proof whose name differs from a film's only in case is noticed once it's saved. Then no film is saved, and the exit code is 3.
 - `--films a/../b` needs the folder `a` to exist.

@@ -71,6 +71,7 @@ After the usual report and proof, that prints:
 - A **film** is a black-and-white PNG with one pixel for each of the printer's, so print it at 100%. It's numbered by its ink's place among all the inks. Its half-inch margin has four registration crosses, and the ink's number, name and step. The picture can be up to 30,000 pixels on a side, and the whole film up to 40,000.
 - A request is refused, with nothing written, if anything already has the name of one of its films. Choose another folder, or give `--replace` once you've checked the old film's label: if you've added or moved an ink, it may be another ink's.
 - Even with `--replace`, a request is refused if a film or the proof would replace a separation, or each other.
+- Once its films are saved, a run warns you of each other `film-N.png` in their folder. Films from different sets may make bands together, so check that its label has the step that the report gives for its ink.
 
 Four A3 films at 600 dpi take about 5 s on four cores.
 
@@ -113,6 +114,7 @@ Only tested:
 - **A film's marks:** the shape of its crosses, and the wording of its label, including the step that you copy for `--keep`.
 - **That a film made again is the same file.** Its screen is proved to be the same. test/films.py makes those 60 jobs' films again with every ink kept, and compares their bytes.
 - **That no film or proof replaces a separation, or each other,** through links and other spellings, and that such a request is refused before anything is printed or saved. The same goes for refusing a film whose name is taken.
+- **That you're warned of every other film** in the folder.
 
 Checked on every run: that the options, spacings and angles are in range, that a film's dots have x² + y² pixels each, and, wherever it isn't proved, that no arithmetic overflows.
 

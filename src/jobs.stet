@@ -103,3 +103,7 @@ fn check_apart(output: Str, other: Str, role: Str) {
     }
   }
 }
+
+pub fn Job.is_separation_or_proof(self, path: Str, proof_path: Str) -> Bool {
+  places.are_same(path, proof_path) or @sources.any(source => places.are_same(path, source.file))
+}

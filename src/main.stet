@@ -141,7 +141,11 @@ fn run(options: Options) -> u8 {
   }
 
   print("\nThe proof image is in {path}.\n")
-  if job is some(wanted) { save_films(wanted, plan, options) }
+  if job is some(wanted) {
+    save_films(wanted, plan, options)
+    warn_of_other_films(wanted, options)
+  }
+
   if plan.recommended.is_empty() { Trouble.no_set.exit_code } else { 0 }
 }
 
@@ -224,6 +228,36 @@ fn save_film(path: Path, file: [u8], may_replace: Bool) {
   if may_replace { io.save(path, file) } else { io.save_new(path, file) }
 }
 
+fn warn_of_other_films(job: Job, options: Options) {
+  others = other_films(job, options) catch e {
+    // Finding other films doesn't change the exit code, so nor does this.
+    io.print_error("halftone: can't look for other films, so check the folder yourself: {e}")
+    return
+  }
+
+  for path in others {
+    print("{path} wasn't made by this run, and may be from another set: check its label.\n")
+  }
+}
+
+// Returns the paths of the folder's films that aren't this run's own files, in numerical order.
+fn other_films(job: Job, options: Options) -> List<Text> {
+  folder: Path = if options.films is some(given) { given.path() } else { "." }
+  made = job.sources.map(source => film_path_text(options, source))
+  image = proof_path(options).display()
+  io.list_names(folder)
+    .filter(name => is_film_name(name))
+    .sorted_by(name => (name.size, name[..]))  // A number may be too long for an Int.
+    .map(name => in_film_folder(options, name))
+    .filter(path => not made.has(path) and not job.is_separation_or_proof(path, image))
+}
+
+fn is_film_name(name: Str) -> Bool {
+  rest = name.strip_prefix("film-") else return false
+  number = rest.strip_suffix(".png") else return false
+  number != "" and not number.starts_with("0") and number.bytes.all(byte => byte.is_digit())
+}
+
 fn no_films(reason: Str) -> Failure {
   Failure { trouble: :no_set, message: "no films were made, since {reason}" }
 }
@@ -245,10 +279,14 @@ fn film_path(options: Options, source: jobs.Source) -> Path {
   }
 }
 
-// The Path itself would print with a ./ or a second slash that the user didn't write.
 fn film_path_text(options: Options, source: jobs.Source) -> Text {
+  in_film_folder(options, "film-{source.ink + 1}.png")
+}
+
+// A Path would print with a ./ or a second slash that the user didn't write.
+fn in_film_folder(options: Options, name: Str) -> Text {
   folder = if options.films is some(given) { "{given.text().trim_suffix("/")}/" } else { "" }
-  "{folder}film-{source.ink + 1}.png"
+  "{folder}{name}"
 }
 
 fn print(text: Str) {

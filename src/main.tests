@@ -1,3 +1,4 @@
+import file_details
 import sim
 import server/scenarios { CommandResult, read_file_bytes, run_command, write_file }
 import ./layouts { Layout }
@@ -744,5 +745,18 @@ test "a run that doesn't save all its films warns of no others" with scenarios {
     write_file("out/film-3.png", "old")
     result = run_command("--replace {arguments} {both_films}")
     expect result.exit_code == exit_code and not result.stdout.contains(caution)
+  })
+}
+
+test "if the folder can't be listed, it warns of that instead" with scenarios {
+  with_separations(() => {
+    write_file("out/film-3.png", "old")
+    scenarios.main_host().edit_disk(disk => {
+      with Fs, Disk, FileInfo, FileControl = edit disk { file_details.chmod("out", 0o300) }
+    })
+
+    result = run_command(both_films)
+    expect result.exit_code == 0 and result.stdout.count("The film for") == 2
+    expect result.stderr.contains("can't look for other films")
   })
 }
