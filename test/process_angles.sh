@@ -73,3 +73,21 @@ Only each ink's nearest 2,000 grids were tried. To try more, raise --grids.
 
 The proof image is in halftone-proof.png.
 END
+
+finishes() {
+  if ! "$PROGRAM" "$@" > out || grep -q 'The search stopped' out; then
+    echo "This found no set, or didn't finish: $*"
+    exit 1
+  fi
+}
+
+for dpi in 2400 2880 4800 5760; do
+  for spacing in 10lpi 15lpi 20lpi 30lpi; do
+    finishes --dpi $dpi c:$spacing:15 m:$spacing:75 y:$spacing:0 k:$spacing:45
+  done
+done
+
+# Yellow has no part in the beat that's hard to avoid, so its place mustn't matter.
+finishes --dpi 4800 y:10lpi:0 c:10lpi:15 m:10lpi:75 k:10lpi:45
+finishes --dpi 4800 k:10lpi:45 y:10lpi:0 m:10lpi:75 c:10lpi:15
+finishes --dpi 4800 m:10lpi:75 k:10lpi:45 c:10lpi:15 y:10lpi:0
