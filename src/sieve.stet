@@ -74,6 +74,44 @@ pub fn Sieve.rules_out(self, screen: Screen) -> Bool {
   false
 }
 
+// Any screen whose `distance` from `center` is less than this is sure to make a coarse beat, so
+// thousands can be dropped for the cost of one. It looks at the same sums as `rules_out`.
+pub fn Sieve.blocked_radius(self, center: Screen) -> F64 {
+  // Past half a cycle, a sum might cancel against the printer's pixels.
+  highest = (@lowest_allowed - margin).clamp(0.0, 0.5)
+  var radius = 0.0
+  for weight in @weights {
+    wave = wave_of(center, weight)
+    for rest in 1..=@order - weight.order() {
+      for sum in @newest[rest] {
+        squared = (sum.x + wave.x).powi(2) + (sum.y + wave.y).powi(2)
+        if squared >= highest * highest or may_be_canceled(sum, weight) { continue }
+
+        // Moving a screen's frequency moves the beat's by this many times as much.
+        gain = F64(weight.along).hypot(F64(weight.across))
+        radius = max(radius, (highest - squared.sqrt()) / gain)
+      }
+    }
+  }
+
+  radius
+}
+
+// Returns how far apart two screens' frequencies are, in cycles for each pixel.
+pub fn distance(a: Screen, b: Screen) -> F64 {
+  F64(a.x - b.x).hypot(F64(a.y - b.y)) / (a.spacing() * b.spacing())
+}
+
+// With this weight, only the step (-x, -y) cancels `sum` exactly, and a screen's step is whole.
+// Rounding moves even the longest by far less than a thousandth of a pixel. No step cancels a sum
+// of zero, which gives NaN here, and so false.
+fn may_be_canceled(sum: Wave, weight: Weight) -> Bool {
+  squared = sum.x * sum.x + sum.y * sum.y
+  x = (F64(weight.along) * sum.x + F64(weight.across) * sum.y) / squared
+  y = (F64(weight.along) * sum.y - F64(weight.across) * sum.x) / squared
+  (x - x.round()).abs() < 1e-3 and (y - y.round()).abs() < 1e-3
+}
+
 // On whole pixels, a whole cycle more or less for each pixel makes no difference. That can only
 // slow a wave of more than half a cycle.
 fn slowest_alias_squared(x: F64, y: F64) -> F64 {

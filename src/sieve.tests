@@ -81,3 +81,51 @@ test "so it does when the slowest beat is against the printer's pixels" {
   check_at_slowest_beat([Screen { x: 2, y: 1 }, Screen { x: 2, y: 2 }, Screen { x: 3, y: 0 }], 3)
   check_at_slowest_beat([Screen { x: 1, y: 1 }, Screen { x: 1, y: 1 }], 2)
 }
+
+fn is_blocked(screen: Screen, chosen: [Screen], center: Screen, rule: Test) -> Bool {
+  var sieve = Sieve(rule)
+  for earlier in chosen { sieve = sieve.adding(earlier) }
+  distance(center, screen) < sieve.blocked_radius(center)
+}
+
+test "no screen inside a blocked radius passes the exact test" (steps: Steps, limit: Pixels) {
+  set_time_limit(120s)
+  set = steps.map(step => Screen { x: step.x, y: step.y })
+  (center, chosen) = (set[0], set[1..])
+  rule = limit_of(100 * limit, each(2..=4))
+  for x in center.x - 2..=center.x + 2 {
+    for y in center.y - 2..=center.y + 2 {
+      if (x != 0 or y != 0) and is_blocked(Screen { x, y }, chosen, center, rule) {
+        expect beats.approve(chosen + [Screen { x, y }], rule) is none
+      }
+    }
+  }
+}
+
+test "a blocked radius ends just where the bands are at the limit" {
+  // 1/20 + 1/50 - 1/15 is 1/300, and so is 1/20 + 1/50 - 2/30.
+  (order, center_x, edge_x) = each((3, 15, 15), (4, 29, 30))
+  chosen = [Screen { x: 20, y: 0 }, Screen { x: 50, y: 0 }]
+  (center, edge) = (Screen { x: center_x, y: 0 }, Screen { x: edge_x, y: 0 })
+  expect is_blocked(edge, chosen, center, limit_of(29_999, order))
+  expect not is_blocked(edge, chosen, center, limit_of(30_000, order))
+}
+
+test "a screen that cancels exactly isn't blocked along with its neighbors" {
+  scale = each(1, 7, 200)
+  chosen = [Screen { x: 68 * scale, y: 17 * scale }, Screen { x: 21 * scale, y: 69 * scale }]
+  exact = Screen { x: 51 * scale, y: 51 * scale }
+  center = Screen { x: exact.x + 1, y: exact.y }
+  rule = limit_of(36_000 * scale, 3)
+  expect is_ruled_out(chosen + [center], rule) and not is_blocked(exact, chosen, center, rule)
+
+  nudged = [chosen[0], Screen { x: chosen[1].x + 1, y: chosen[1].y }]
+  expect is_blocked(exact, nudged, center, rule)
+}
+
+test "nor is one that cancels against the printer's pixels" {
+  chosen = [Screen { x: 1, y: 0 }, Screen { x: 0, y: 1 }]
+  rule = limit_of(1, 3)
+  expect beats.approve(chosen + [chosen[0]], rule) is not none
+  expect not is_blocked(chosen[0], chosen, Screen { x: 2, y: 0 }, rule)
+}
