@@ -45,13 +45,14 @@ pub fn best_sets(choices: [Choices], test: Test, count: Count, time: Duration) -
     deadline,
     choices: proof_only(choices),
     set: choices.map(grids => grids[0].screen),
+    dead_ends: List.filled(choices.size, 0),
   }
 
   if choices.all(grids => grids.size == 1) {
     // There's nothing to search for, so the sieve's floats get no say.
     search.offer(choices.sum(grids => grids[0].drift))
   } else {
-    open = List.filled_by(choices.size, ink => Open { ink, grids: choices[ink] })
+    open = List.filled_by(choices.size, ink => Open(ink, choices[ink]))
     search.complete(open, Sieve(test), 0)
   }
 
@@ -65,6 +66,7 @@ type Search {
   deadline: MonotonicTime,
   choices: ProofOnly<List<Choices>>,
   set: List<Screen>,
+  dead_ends: List<Int>,  // How often each ink has been left with no grid.
   best: List<Ranked> = [],
   is_cut_short: Bool = false,
 }
@@ -72,58 +74,94 @@ type Search {
   claim is_chosen_from(@set, @choices)
   claim every ranked in @best { is_chosen_from(ranked.approved.set, @choices) }
 
-// An ink that has no grid yet, with those that the choices so far haven't ruled out.
-data Open { ink: Size, grids: Choices }
+// An ink that has no grid yet. `left` has those that haven't been tried or ruled out, with the
+// least drift first, and `center` is its nearest grid of all.
+data Open { ink: Size, center: Screen, left: Candidates }
+
+type Candidates = List<Candidate> where it.size > 0
+
+// This grid and all those before it are within `radius` of the center, by `sieve.distance`.
+data Candidate { grid: Grid, radius: F64 }
+
+fn Open.new(ink: Size, grids: Choices) -> Open {
+  center = grids[0].screen
+  var left = List<Candidate>(), radius = 0.0
+  for grid in grids {
+    radius = max(radius, sieve.distance(center, grid.screen))
+    left.push(Candidate { grid, radius })
+  }
+
+  Open { ink, center, left }
+}
 
 spec fn Open.is_within(self, choices: [Choices]) -> Bool {
-  @ink < choices.size and every grid in @grids { choices[@ink].has(grid) }
+  @ink < choices.size and every candidate in @left { choices[@ink].has(candidate.grid) }
+}
+
+// Leaves out the grids that the sieve rules out or that would add more than `slack` to the drift.
+// Returns none if that's all of them.
+fn Open.narrowed(self, sieve: Sieve, slack: Int) -> Open? {
+  blocked = sieve.blocked_radius(@center)
+  least = @left[0].grid.drift
+  near = @left[..@left.partition_point(candidate => candidate.grid.drift - least <= slack)]
+  unblocked = near[near.partition_point(candidate => candidate.radius < blocked)..]
+  left = unblocked.filter(candidate => not sieve.rules_out(candidate.grid.screen))
+  Open { ink: @ink, center: @center, left: try Candidates.of(left) }
 }
 
 // Tries each way to give the open inks a grid. The other inks have drifted by `drift`.
-fn Search.complete(edit self, open: [Open], sieve: Sieve, drift: Int) {
+fn Search.complete(edit self, take open: List<Open>, sieve: Sieve, drift: Int) {
   proved require every each in open { each.is_within(@choices) }
   claim @test == old @test and @choices == old @choices
 
-  // Starting with the ink that has the fewest grids left finds dead ends soonest.
-  next = open.find_min_by(each => each.grids.size) else return @offer(drift)
-  least_of_others = open.sum(each => each.grids[0].drift) - open[next].grids[0].drift
-  for at, grid in open[next].grids {
-    slack = @drift_to_beat() - (drift + grid.drift + least_of_others)
+  if open.is_empty() { return @offer(drift) }
+
+  var is_first = true
+  loop {
+    slack = @drift_to_beat() - (drift + open.sum(each => each.left[0].grid.drift))
     if slack < 0 { return }
 
     // The first grid is tried even if time is up, so the nearest set is always found if it passes.
-    if at > 0 and Clock.monotonic() >= @deadline {
+    if not is_first and Clock.monotonic() >= @deadline {
       @is_cut_short = true
       return
     }
 
-    @set[open[next].ink] = grid.screen
+    // The inks that are hardest to fit go first, or their dead ends would be found again for each
+    // grid of an easy one. The search only learns which those are as it goes, so it keeps asking.
+    open.sort_by(each => (F64(each.left.size) / F64(1 + @dead_ends[each.ink]), each.ink))
+    grid = open[0].left[0].grid
+    @set[open[0].ink] = grid.screen
     finer = sieve.adding(grid.screen)
-    if narrowed(open, next, finer, slack) is some(rest) {
+    if all_narrowed(open[1..], finer, slack, edit @dead_ends) is some(rest) {
       @complete(rest, finer, drift + grid.drift)
     }
+
+    if open[0].left.size == 1 { return }
+
+    _ = open[0].left.remove(0)
+    is_first = false
   }
 }
 
-// Returns the open inks apart from `chosen`, without the grids that the sieve rules out or that
-// would add more than `slack` to the drift. Returns none if that leaves an ink with no grid.
-fn narrowed(open: [Open], chosen: Size, sieve: Sieve, slack: Int) -> List<Open>? {
-  claim if result is some(left) {
-    every each in left {
+// Returns none if an ink is left with no grid, and counts that as one of its dead ends.
+fn all_narrowed(open: [Open], sieve: Sieve, slack: Int, edit dead_ends: [Int]) -> List<Open>? {
+  claim if result is some(narrowed) {
+    every each in narrowed {
       any was in open {
-        was.ink == each.ink and every grid in each.grids { was.grids.has(grid) }
+        was.ink == each.ink and every candidate in each.left { was.left.has(candidate) }
       }
     }
   }
 
   var rest = List<Open>()
-  for at, each in open {
-    if at == chosen { continue }
+  for each in open {
+    narrowed = each.narrowed(sieve, slack) else {
+      dead_ends[each.ink] += 1
+      return none
+    }
 
-    least = each.grids[0].drift
-    grids =
-      each.grids.filter(grid => grid.drift - least <= slack and not sieve.rules_out(grid.screen))
-    rest.push(Open { ink: each.ink, grids: try Choices.of(grids) })
+    rest.push(narrowed)
   }
 
   rest

@@ -58,6 +58,18 @@ test "so it does for the four process angles, where most sets fail" {
   expect found(choices, rule, 9999) == passing
 }
 
+test "so it does for wide dots, where only the sets that cancel exactly pass" {
+  var choices = [(70.5, 14.5), (72.0, 73.7), (72.6, 45.0)].map(
+    ((spacing, angle)) => choices_for(spacing, angle, 8)
+  )
+  choices.insert(each(0..=3), choices_for(72.0, 0.0, 3))
+  rule = Test { dpi: 254, limit: 36, order: 3 }
+  passing = all_passing(choices, rule)
+  expect 2 < passing.size < 30
+  expect found(choices, rule, 2) == passing[..2]
+  expect found(choices, rule, 9999) == passing
+}
+
 // Returns the tightest limit that half of the sets pass, so that there are close calls both ways.
 fn middling_limit(choices: [Choices], order: sums.Order) -> Test {
   any_limit = Test { dpi: 254, limit: 1, order }

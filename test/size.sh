@@ -9,9 +9,9 @@ inks="a:45lpi:15 b:45lpi:75 c:45lpi:0 d:45lpi:45 e:45lpi:30 f:45lpi:60 g:45lpi:7
 grep -q '^SET 3' out
 if grep -q 'The search stopped' out; then exit 1; fi
 
-# At 2880 dpi it has to stop early. Whether it has found a set by then depends on the machine.
+# At 5760 dpi it has to stop early. Whether it has found a set by then depends on the machine.
 code=0
-"$PROGRAM" --dpi 2880 --search-time 1s $inks > out || code=$?
+"$PROGRAM" --dpi 5760 --search-time 1s $inks > out || code=$?
 grep -q 'The search stopped after 1s' out
 if grep -q '^SET 1' out; then [ $code = 0 ]; else [ $code = 1 ]; fi
 
