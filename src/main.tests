@@ -135,6 +135,9 @@ test "it says what it left out, for each reason, whether or not it found a set" 
     expect result.exit_code == exit_code
     expect result.stdout.contains("grids were tried") == has_untried_grids
     expect result.stdout.contains("The search stopped") == is_cut_short
+    expect result.stdout.contains("lower --grids") == is_cut_short
+    expect result.stdout.contains("raise --grids") == (has_untried_grids and not is_cut_short)
+    expect result.stdout.contains("were tried.\n\n") == (has_untried_grids and is_cut_short)
   })
 }
 
