@@ -33,9 +33,9 @@ pub fn write(plan: Plan, shown: Count) -> Text {
   }
 
   if plan.has_untried_grids {
-    sections.push(
-      "Only each ink's nearest {request.grid_count.with_noun("grid was", "grids were")} tried. To try more, raise --grids.\n"
-    )
+    count = request.grid_count.with_noun("grid was", "grids were")
+    advice = if plan.is_cut_short { "" } else { " To try more, raise --grids." }
+    sections.push("Only each ink's nearest {count} tried.{advice}\n")
   }
 
   if plan.is_cut_short {
