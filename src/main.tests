@@ -763,3 +763,35 @@ test "if the folder can't be listed, it warns of that instead" with scenarios {
     expect result.stderr.contains("can't look for other films")
   })
 }
+
+test "if kept screens band with each other, the advice is about them" with scenarios {
+  with_tool(() => {
+    result = run_command("--beats 1 --grids 2 --limit 2.5 {burned}")
+    expect result.exit_code == 1 and result.stdout.ends_with("""
+        Nearly cancel: the slowest 1 of 184 beats, 3 over the limit
+          3.238 mm apart  at 79°  magenta(1,0) + yellow(0,-1)  TOO COARSE
+        Cancel exactly: none
+
+      No set passed. These kept screens make bands 2.978 mm apart: cyan, magenta, black.
+      Raise --limit, or drop a --keep and burn that screen again.
+
+      The proof image is in halftone-proof.png.
+
+      """)
+  })
+}
+
+test "if they only band with a new ink, it's the usual advice" with scenarios {
+  with_tool(() => {
+    result = run_command("--beats 1 --grids 1 {burned}")
+    expect result.exit_code == 1 and result.stdout.ends_with("""
+      No set passed. Try other angles or spacings for the inks behind those bands, a higher
+      --limit, or a wider --spacing-tolerance or --angle-tolerance.
+
+      Only each ink's nearest 1 grid was tried. To try more, raise --grids.
+
+      The proof image is in halftone-proof.png.
+
+      """)
+  })
+}
