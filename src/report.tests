@@ -77,3 +77,55 @@ test "a set may have no beats at all" {
 expect length(25_400.0, 254) == "2.54 m"
 expect length(F64.infinity(), 254) == "over 1 km"
 expect signed(-0.01) == "0.0"
+
+type Tenths = Int where 8 <= it <= 12
+data Wish { tenths: Tenths, is_tilted: Bool, is_kept: Bool }
+type Wishes = List<Wish> where 2 <= it.size <= 5
+type Limit = Int where 1 <= it <= 14
+
+// The names run backward, so that their order isn't the alphabet's.
+fn Wish.ink(self, at: Int) -> Ink {
+  angle = if @is_tilted { 16 } else { 0 }
+  var ink = inks.parse("ink{9 - at}:{@tenths}e-1mm:{angle}", 254)
+  if @is_kept {
+    ink.kept = Screen { x: @tenths, y: if @is_tilted { 3 } else { 0 } }
+  }
+
+  ink
+}
+
+// With so few grids and no time, most of these reports would have both notices.
+fn hurried_report(wanted: [Ink], limit: Limit) -> Text {
+  request = Request {
+    inks: wanted,
+    test: beats.Test { dpi: 254, limit: beats.Millimeters.units(1000 * limit), order: 3 },
+    tolerance: grids.Tolerance { percent: 15.0, degrees: 10.0 },
+    set_count: 1,
+    grid_count: 2,
+    search_time: 0s,
+  }
+
+  write(plans.make(request), 1)
+}
+
+test "kept screens are blamed just when they'd fail alone, for their slowest beat" (
+  wishes: Wishes,
+  limit: Limit,
+) {
+  wanted = List.filled_by(wishes.size, at => wishes[at].ink(at))
+  kept = wanted.filter(ink => ink.kept is not none)
+  text = hurried_report(wanted, limit)
+  alone = if kept.size >= 2 { hurried_report(kept, limit) } else { "" }
+  row = alone.lines().first_where(line => line.ends_with("TOO COARSE")) else {
+    expect not text.contains("kept") and text.contains("Try other") != text.contains("SET 1")
+    return
+  }
+
+  apart = row.cut_text(" apart").0.trim()
+  names = kept.map(ink => ink.name).filter(name => row.contains(name)).join(", ")
+  expect not text.contains("Try other")
+    and text.ends_with(
+      "\n\nNo set passed. These kept screens make bands {apart} apart: {names}.\n"
+        + "Raise --limit, or drop a --keep and burn that screen again.\n"
+    )
+}
