@@ -1,8 +1,7 @@
 # Notes
 
 ## Open questions about the spec
-- **Should the tolerances apply to a kept step?** The ticket doesn't lift rule 5, so they do. A kept step that's outside them gets only a message, which names `--keep` and the ink, and exit code 1, like an ink with no grid. The student can write the ink's true spacing and angle, or widen the tolerances.
-- **Should a lost film be made again if its set has coarse bands?** The ticket makes the films from the set whose inks are all kept, but doesn't lift rules 3 and 8. So if that set fails the test, it's shown as REJECTED, with no films and exit code 1. A higher `--limit` gets the films.
+None.
 
 ## Rules that must always hold
 1. Every screen tiles its stated cell exactly, with no seam.
@@ -37,6 +36,9 @@
 - The image is saved after the report is printed. If the report can't be written, as when a pipe closes early, an older image is left as it was.
 - If no set passes, the report and the image still show the rejected one. If an ink has no grid within the tolerances, there's only a message.
 - A kept step is taken as it's written. A quarter turn of it is the same grid, but counts as 90° away. Its numbers may have a plus sign or leading zeros.
+- The tolerances apply to a kept step, so one that's outside them gets only a message, and exit code 1. A kept set with coarse bands is shown as REJECTED, and gets no films.
+- If beats over the limit involve only kept inks, the advice gives the first of them that the report would list, and there's no notice about `--grids` or the search time.
+- If the search stopped, the report doesn't advise raising `--grids`.
 - With every ink kept there's at most one set, so `--use 2` gets no films, even if those steps came from SET 2.
 - The proof shows round dots at a tint of about 40%, in transparent inks on white. Dots under 10 pixels apart are too few pixels for that, and give from 20% to 63%. A patch is from 200 to 2,000 pixels wide.
 - An ink with no color takes the one that its name means, or a spare one if the name means none or one that's too pale to see. A color that's partly transparent is drawn that much fainter, and white doesn't show.

@@ -84,6 +84,7 @@ To add yellow to three screens that you have, give the steps from their films' l
 - Every set then has those steps, including a REJECTED one. Only the other inks are searched, and `--grids` only limits those.
 - A step is in printer pixels, so give the `--dpi` that its film was made at.
 - A kept ink still has its spacing and angle, and its row and drift are measured from those. If its step is outside your tolerances, you get a message and no sets: correct the ink or the step, or widen them.
+- If kept screens make coarse bands with each other, no set can pass, and the report names them. Raise `--limit`, or drop a `--keep` and burn that screen again.
 - **To make a lost film again,** repeat its job with every ink kept, and without `--use`. That set is now SET 1, and gives the same films. It still has to pass the test for bands. Give only that film's separation, since remaking one that's still there needs `--replace`.
 
 ## What's proved, and what's tested

@@ -1,7 +1,7 @@
 // Writes a plan as text.
 
 import unicode
-import ./beats { Beat, Dpi, mm_per_inch }
+import ./beats { Beat, Dpi, Survey, mm_per_inch }
 import ./cells
 import ./grids
 import ./inks { Ink }
@@ -15,14 +15,22 @@ pub fn write(plan: Plan, shown: Count) -> Text {
   request = plan.request
   var sections: List<Text> = [heading(request.test)]
   for at, ranked in plan.recommended {
+    set = ranked.approved.set
     percent = F64(ranked.drift) / F64(request.inks.size) / 1e4
     title = "SET {at + 1}: recommended, {percent.to_fixed(1)}% from what you asked for"
-    sections.push(describe(title, ranked.approved.set, request, shown))
+    sections.push(describe(title, set, beats.survey(set, request.test), request, shown))
   }
 
   if plan.rejected is some(set) {
     title = "REJECTED: the nearest grids make bands that are too coarse"
-    sections.push(describe(title, set, request, shown))
+    survey = beats.survey(set, request.test)
+    sections.push(describe(title, set, survey, request, shown))
+
+    // Every set has such a beat, so none of the advice below could help.
+    if survey.near.first_where(beat => is_clash_of_kept_inks(beat, request.inks)) is some(beat) {
+      sections.push(advice_on_kept_inks(beat, request))
+      return sections.join("\n")
+    }
   }
 
   if plan.recommended.is_empty() {
@@ -48,6 +56,21 @@ pub fn write(plan: Plan, shown: Count) -> Text {
   sections.join("\n")
 }
 
+fn is_clash_of_kept_inks(beat: Beat, wanted: [Ink]) -> Bool {
+  beat.is_too_coarse and inks_behind(beat).all(at => wanted[at].kept is not none)
+}
+
+fn advice_on_kept_inks(beat: Beat, request: Request) -> Text {
+  apart = length(beat.period(), request.test.dpi)
+  names = inks_behind(beat).map(at => request.inks[at].name).join(", ")
+  "No set passed. These kept screens make bands {apart} apart: {names}.\n"
+    + "Raise --limit, or drop a --keep and burn that screen again.\n"
+}
+
+fn inks_behind(beat: Beat) -> List<Int> {
+  List.filled_by(beat.weights.size, at => at).filter(at => beat.weights[at].order() > 0)
+}
+
 fn heading(test: beats.Test) -> Text {
   """
     At {test.dpi} dpi, with bands at most {test.limit} mm apart, testing sums of up to {test.order} frequencies.
@@ -57,8 +80,7 @@ fn heading(test: beats.Test) -> Text {
     """
 }
 
-fn describe(title: Str, set: [Screen], request: Request, shown: Count) -> Text {
-  survey = beats.survey(set, request.test)
+fn describe(title: Str, set: [Screen], survey: Survey, request: Request, shown: Count) -> Text {
   body = screen_table(set, request)
     + common_cell(set, request.test.dpi)
     + near_list(survey.near, request, shown)
