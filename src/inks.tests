@@ -25,3 +25,5 @@ test "the printer has to be able to draw the spacing" {
   expect parse("a:1lpi:0", 10_000).spacing == 10_000.0
   expect parse(each("a:1lpi:0", "a:1e308mm:0"), 10_001) fails :too_wide
 }
+
+expect parse("a:0.0169lpi:0", 169).spacing == 10_000.0

@@ -19,3 +19,9 @@ if grep -q '^SET 1' out; then [ $code = 0 ]; else [ $code = 1 ]; fi
 "$PROGRAM" --dpi 10000 --spacing-tolerance 49.9 --angle-tolerance 44.9 --sets 6 a:1lpi:15 b:1lpi:75 > out
 grep -q '^SET 6' out
 [ "$(wc -c < halftone-proof.png)" -lt 1000000 ]
+
+# These dots are exactly 10,000 pixels apart too.
+"$PROGRAM" --dpi 169 --sets 1 --beats 1 a:0.0169lpi:0 b:0.0169lpi:30 > out
+grep -q 'at most 7514.793 mm apart' out
+grep -q '^  a    (10000, 0) ' out
+grep -q '^  b    (8660, 5000) ' out
