@@ -27,3 +27,31 @@ test "the printer has to be able to draw the spacing" {
 }
 
 expect parse("a:0.0169lpi:0", 169).spacing == 10_000.0
+
+type Printer = Int where 1 <= it <= 20_000
+
+// The spacing `{digits}e-{places}{unit}` is exactly `pixels`, which is at one end of the range.
+fn check_edge(digits: Int, places: Int, unit: Str, dpi: Dpi, pixels: F64) {
+  expect (parse("a:{digits}e-{places}{unit}:0", dpi).spacing - pixels).abs() < 1e-9
+
+  // No float could tell these from it.
+  above = "a:{digits}.{"0".repeat(30)}1e-{places}{unit}:0"
+  below = "a:{digits - 1}.{"9".repeat(30)}e-{places}{unit}:0"
+  (finer, wider) = if unit == "mm" { (below, above) } else { (above, below) }
+  if pixels == 2.0 {
+    expect parse(finer, dpi) fails :too_fine
+  } else {
+    expect parse(wider, dpi) fails :too_wide
+  }
+}
+
+test "the range of spacings ends at exactly 2 and 10,000 pixels, in lpi" (dpi: Printer) {
+  (digits, pixels) = each((5000 * dpi, 2.0), (dpi, 10_000.0))
+  check_edge(digits, 4, "lpi", dpi, pixels)
+}
+
+test "so it does in mm, on the printers whose pixels can be written exactly" {
+  dpi = 2.pow(each(0..=6)) * 5.pow(each(0..=6)) * each(1, 127)
+  pixels = each(2, 10_000)
+  check_edge(pixels * 254_000_000 / dpi, 7, "mm", dpi, F64(pixels))
+}
