@@ -20,6 +20,7 @@ None.
 14. No film has a side over 40,000 pixels, margins included.
 15. No film replaces anything unless I give `--replace`. Rule 11 holds even then.
 16. A run that saves its films tells me of every other film in their folder.
+17. Bands exactly five times the widest spacing apart pass the default limit.
 
 ## Other rules
 - The limit decides which sets pass, and those are ranked by how near they are to the spacings and angles that were asked for. A set whose frequencies cancel exactly may be recommended, with a warning.
@@ -30,7 +31,7 @@ None.
 - Every tested sum that doesn't cancel exactly is a beat, and the slowest are listed under "Nearly cancel" even if they're fine. That includes one whose other terms cancel and leave one ink's own dots, so a limit below the widest spacing may refuse a set for those.
 - Two inks may get the same grid. That's reported as an exact cancellation.
 - A request needs two inks or more, with different names, and with angles from -360° to 360°.
-- A spacing has to be from 2 to 10,000 printer pixels. Tolerances have to be below 50% and 45°, and a limit has at most three decimal places.
+- A spacing has to be from 2 to 10,000 printer pixels, exactly as it's written, and both ends are allowed. Tolerances have to be below 50% and 45°, and a limit has at most three decimal places.
 - A request is refused if its sums, times its inks, would come to over 20 million, which would take too much memory. Eight inks can have an order of 6, and twelve an order of 4.
 - The nearest set is judged even if the search has no time. The search time doesn't cover finding each ink's grids, the report, the image or the films.
 - The image is saved after the report is printed. If the report can't be written, as when a pipe closes early, an older image is left as it was.

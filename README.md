@@ -13,7 +13,7 @@ An ink is `NAME:SPACING:ANGLE`, with an optional `:COLOR` for the proof. The spa
 | Option | What it sets | Default |
 |-|-|-|
 | `--dpi N` | the printer's resolution | required |
-| `--limit MM` | how far apart bands may be | 5 times the widest spacing that you asked for |
+| `--limit MM` | how far apart bands may be | 5 times the widest spacing that you asked for, rounded up to 0.001 mm |
 | `--order N` | how many frequencies a tested sum may have, from 2 to 8. Longer sums make fainter bands | 3 |
 | `--spacing-tolerance PERCENT` | how much a spacing may change | 10 |
 | `--angle-tolerance DEGREES` | how much an angle may change | 5 |

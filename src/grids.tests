@@ -1,3 +1,5 @@
+import ./helpers { ink_of }
+
 type Tenths = Int where 20 <= it <= 250
 type Angle = Int where -360 <= it <= 360
 type Percent = Int where 0 <= it < 50
@@ -6,7 +8,7 @@ type Turn = Int where 0 <= it < 45
 const usual = Tolerance { percent: 10.0, degrees: 5.0 }
 
 fn steps(spacing: F64, angle: F64, tolerance: Tolerance, count: Size = 99) -> List<(Int, Int)> {
-  nearby(Ink { name: "a", spacing, angle }, tolerance, count).grids
+  nearby(ink_of(spacing, angle), tolerance, count).grids
     .map(grid => (Int(grid.screen.x), Int(grid.screen.y)))
 }
 
@@ -35,7 +37,7 @@ test "a grid that's a ten-millionth past the tolerance isn't" {
 }
 
 test "a drift is the distance to the step that was asked for, in millionths of that step" {
-  found = nearby(Ink { name: "a", spacing: 30.0, angle: 90.0 }, usual, 99).grids
+  found = nearby(ink_of(30.0, 90.0), usual, 99).grids
   for (x, y, drift) in [(0, 30, 0), (0, 27, 100_000), (0, 32, 66_667), (-1, 31, 47_140)] {
     expect found.has(Grid { screen: Screen { x, y }, drift })
   }
@@ -69,7 +71,7 @@ test "trying every step finds the same grids" (
   degrees: Turn,
   count: u8,
 ) {
-  ink = Ink { name: "a", spacing: F64(tenths) / 10.0, angle: F64(angle) }
+  ink = ink_of(F64(tenths) / 10.0, F64(angle))
   var expected = Set<(Int, Int)>()
   for x in -40..=40 {
     for y in -40..=40 {
@@ -93,7 +95,7 @@ test "trying every step finds the same grids" (
 }
 
 test "a kept ink has just its own grid, with the usual drift, however few are asked for" {
-  ink = Ink { name: "a", spacing: 30.0, angle: each(15.0, -100.0) }
+  ink = ink_of(30.0, each(15.0, -100.0))
   for grid in nearby(ink, usual, 99).grids {
     expect candidates(Ink { ..ink, kept: grid.screen }, usual, 1)
       == Nearby { grids: [grid], has_more: false }
@@ -102,6 +104,6 @@ test "a kept ink has just its own grid, with the usual drift, however few are as
 
 test "a kept step has to be within the tolerance too" {
   (x, y, count) = each((11, 0, 1), (12, 0, 0), (10, 1, 0), (0, 10, 0), (-15_000, 15_000, 0))
-  ink = Ink { name: "a", spacing: 10.0, angle: 0.0, kept: Screen { x, y } }
+  ink = Ink { ..ink_of(10.0, 0.0), kept: Screen { x, y } }
   expect candidates(ink, usual, 99).grids.size == count
 }

@@ -1,3 +1,4 @@
+import ./inks { Ink }
 import ./separations { Separation }
 
 // Returns each row's tones, as fractions.
@@ -19,4 +20,10 @@ pub fn drawing(width: Int, height: Int, is_black: fn(Int, Int) -> Bool) -> Text 
   }
 
   text
+}
+
+// At 254 dpi, a pixel is a tenth of a millimeter.
+pub fn ink_of(pixels: F64, angle: F64) -> Ink {
+  ink = inks.parse("a:{pixels}e-1mm:{angle}", 254) catch _ { panic("the ink is in range") }
+  Ink { ..ink, spacing: pixels }
 }

@@ -1,7 +1,21 @@
-expect parse("cyan:50lpi:15", 600) == Ink { name: "cyan", spacing: 12.0, angle: 15.0 }
+test "an ink has its name, spacing and angle" {
+  ink = parse("cyan:50lpi:15", 600)
+  expect ink == Ink { name: "cyan", spacing: 12.0, micrometers: ink.micrometers, angle: 15.0 }
+  expect ink.micrometers.count == ink.micrometers.per.mul_int(508)
+}
 
-expect parse("burnt ochre:25.4mm:-22.5:#cc7722", 300)
-  == Ink { name: "burnt ochre", spacing: 300.0, angle: -22.5, color: colors.rgb(0xcc, 0x77, 0x22) }
+test "it may have a color too" {
+  ink = parse("burnt ochre:25.4mm:-22.5:#cc7722", 300)
+  expect ink == Ink {
+    name: "burnt ochre",
+    spacing: 300.0,
+    micrometers: ink.micrometers,
+    angle: -22.5,
+    color: colors.rgb(0xcc, 0x77, 0x22),
+  }
+
+  expect ink.micrometers.count == ink.micrometers.per.mul_int(25_400)
+}
 
 test "each mistake has its own message" {
   expect parse(each("", "cyan", "cyan:45lpi", "cyan:45lpi:15:red:x"), 600) fails :bad_form

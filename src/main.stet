@@ -331,7 +331,7 @@ fn request_of(options: Options) -> Request {
     inks: wanted,
     test: beats.Test {
       dpi: options.dpi,
-      limit: options.limit else plans.default_limit(wanted, options.dpi),
+      limit: options.limit else plans.default_limit(wanted),
       order: options.order,
     },
     tolerance: grids.Tolerance {

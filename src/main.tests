@@ -20,7 +20,7 @@ test "it ranks sets, and says why the nearest grids aren't among them" with scen
   with_tool(() => {
     result = run_command(process)
     expect result.exit_code == 0 and result.stderr == ""
-    expect result.stdout.starts_with("At 600 dpi, with bands at most 2.822 mm apart")
+    expect result.stdout.starts_with("At 600 dpi, with bands at most 2.823 mm apart")
     expect titles(process) == ["SET 1", "SET 2", "SET 3", "REJECTED"]
   })
 }
@@ -172,7 +172,7 @@ const ramp = "P2\n# a ramp\n4 2\n255\n0 85 170 255\n255 170 85 0\n"
 const blocks = "P2\n4 2\n1000\n500 500 500 500\n0 0 1000 1000\n"
 
 const duo_report = """
-  At 300 dpi, with bands at most 4.233 mm apart, testing sums of up to 3 frequencies.
+  At 300 dpi, with bands at most 4.234 mm apart, testing sums of up to 3 frequencies.
   A step is (right, up) in printer pixels. In a sum, ink(m,n) is m times that ink's frequency
   along its step, plus n times the one across it.
 
@@ -470,7 +470,7 @@ test "--use chooses among the sets that have the kept step" with scenarios {
     )
     expect result.exit_code == 0 and result.stderr == ""
     expect result.stdout == """
-      At 300 dpi, with bands at most 4.233 mm apart, testing sums of up to 3 frequencies.
+      At 300 dpi, with bands at most 4.234 mm apart, testing sums of up to 3 frequencies.
       A step is (right, up) in printer pixels. In a sum, ink(m,n) is m times that ink's frequency
       along its step, plus n times the one across it.
 
@@ -509,7 +509,7 @@ test "with every ink kept, the report and the films have just that set" with sce
     )
     expect result.exit_code == 0 and result.stderr == ""
     expect result.stdout == """
-      At 300 dpi, with bands at most 4.233 mm apart, testing sums of up to 3 frequencies.
+      At 300 dpi, with bands at most 4.234 mm apart, testing sums of up to 3 frequencies.
       A step is (right, up) in printer pixels. In a sum, ink(m,n) is m times that ink's frequency
       along its step, plus n times the one across it.
 
@@ -536,7 +536,7 @@ test "--grids only limits the inks that aren't kept" with scenarios {
       run_command("--dpi 300 --beats 1 --grids 1 --keep teal:9,2 teal:30lpi:15 black:30lpi:45")
     expect result.exit_code == 0 and result.stderr == ""
     expect result.stdout == """
-      At 300 dpi, with bands at most 4.233 mm apart, testing sums of up to 3 frequencies.
+      At 300 dpi, with bands at most 4.234 mm apart, testing sums of up to 3 frequencies.
       A step is (right, up) in printer pixels. In a sum, ink(m,n) is m times that ink's frequency
       along its step, plus n times the one across it.
 

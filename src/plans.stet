@@ -8,7 +8,7 @@ import ./search { Choices, Ranked }
 import ./sums
 
 // The usual angles put two inks 15° apart, which alone makes bands nearly four dots apart.
-const default_limit_in_dots = 5.0
+const default_limit_in_dots = 5
 
 pub data Request {
   inks: List<Ink>,
@@ -156,10 +156,13 @@ pub fn widest_spacing(wanted: [Ink]) -> F64 {
 }
 
 // The limit for a user who gives none.
-pub fn default_limit(wanted: [Ink], dpi: beats.Dpi) -> Millimeters {
+pub fn default_limit(wanted: [Ink]) -> Millimeters {
   require wanted.size > 0
 
-  length = default_limit_in_dots * widest_spacing(wanted) / F64(dpi) * beats.mm_per_inch
-  rounded = Millimeters.from_float(length, :half_even) else panic("50,000 inches fit in a Decimal")
-  max(rounded, Millimeters.units(1))  // A limit of zero would mean nothing.
+  wanted.map(ink => default_limit_for(ink.micrometers)).max() else panic("there's an ink")
+}
+
+fn default_limit_for(spacing: inks.Ratio) -> Millimeters {
+  rounded = spacing.count.mul_int(default_limit_in_dots).div_rounded(spacing.per, :ceiling)
+  Millimeters.units(rounded?.to_int() else panic("50,000 inches fit in a Decimal"))
 }

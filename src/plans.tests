@@ -97,9 +97,9 @@ test "a whole kept set with coarse bands is only rejected" {
   expect plan.recommended.is_empty() and plan.rejected == set
 }
 
-expect default_limit(request_for(["a:0.5mm:0", "b:0.8mm:30"], 3).inks, 600) == 4
-expect default_limit(request_for(["a:0.8mm:0", "b:0.5mm:30"], 3).inks, 600) == 4
-expect default_limit([Ink { name: "a", spacing: 2.0, angle: 0.0 }], 1_000_000) == 0.001
+expect default_limit(request_for(["a:0.5mm:0", "b:0.8mm:30"], 3).inks) == 4
+expect default_limit(request_for(["a:0.8mm:0", "b:0.5mm:30"], 3).inks) == 4
+expect default_limit([inks.parse("a:500000lpi:0", 1_000_000)]) == 0.001
 
 type Amount = Int where 1 <= it <= 99_999
 
@@ -121,7 +121,7 @@ fn Written.fits_five_times_in(self, micrometers: Int) -> Bool {
 
 test "the default limit is the least that holds five of each spacing" (spacings: Spacings) {
   dpi = each(5080, 5760, 9601)
-  limit = default_limit(spacings.map(spacing => inks.parse(spacing.word(), dpi)), dpi)
+  limit = default_limit(spacings.map(spacing => inks.parse(spacing.word(), dpi)))
   expect spacings.all(spacing => spacing.fits_five_times_in(limit.units))
   expect not spacings.all(spacing => spacing.fits_five_times_in(limit.units - 1))
 }
@@ -137,5 +137,5 @@ test "it goes by the spacing as it's written" {
   )
 
   wanted = request_for(["a:40lpi:0", "b:{spacing}:0", "c:40lpi:0"], 3).inks
-  expect default_limit(wanted, 600).units == micrometers
+  expect default_limit(wanted).units == micrometers
 }

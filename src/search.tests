@@ -1,4 +1,4 @@
-import ./inks { Ink }
+import ./helpers { ink_of }
 import ./sums
 
 type Tenths = Int where 60 <= it <= 140
@@ -10,7 +10,7 @@ type Few = Int where 1 <= it <= 6
 
 fn choices_for(spacing: F64, angle: F64, count: Size) -> Choices {
   grids.nearby(
-    Ink { name: "a", spacing, angle },
+    ink_of(spacing, angle),
     grids.Tolerance { percent: 20.0, degrees: 15.0 },
     count,
   ).grids
