@@ -98,9 +98,17 @@ spec fn Open.is_within(self, choices: [Choices]) -> Bool {
   @ink < choices.size and every candidate in @left { choices[@ink].has(candidate.grid) }
 }
 
+spec fn Open.is_part_of(self, whole: Open) -> Bool {
+  @ink == whole.ink and every candidate in @left {
+    any other in whole.left { other.grid == candidate.grid }
+  }
+}
+
 // Leaves out the grids that the sieve rules out or that would add more than `slack` to the drift.
 // Returns none if that's all of them.
 fn Open.narrowed(self, sieve: Sieve, slack: Int) -> Open? {
+  claim if result is some(narrowed) { narrowed.is_part_of(self) }
+
   blocked = sieve.blocked_radius(@center)
   least = @left[0].grid.drift
   near = @left[..@left.partition_point(candidate => candidate.grid.drift - least <= slack)]
@@ -118,6 +126,9 @@ fn Search.complete(edit self, take open: List<Open>, sieve: Sieve, drift: Int) {
 
   var is_first = true
   loop {
+    invariant every each in open { each.is_within(@choices) }
+    invariant @test == old @test and @choices == old @choices
+
     slack = @drift_to_beat() - (drift + open.sum(each => each.left[0].grid.drift))
     if slack < 0 { return }
 
@@ -148,9 +159,7 @@ fn Search.complete(edit self, take open: List<Open>, sieve: Sieve, drift: Int) {
 fn all_narrowed(open: [Open], sieve: Sieve, slack: Int, edit dead_ends: [Int]) -> List<Open>? {
   claim if result is some(narrowed) {
     every each in narrowed {
-      any was in open {
-        was.ink == each.ink and every candidate in each.left { was.left.has(candidate) }
-      }
+      any was in open { each.is_part_of(was) }
     }
   }
 
