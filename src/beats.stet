@@ -63,6 +63,55 @@ spec fn is_past_limit(sum: Fraction, test: Test) -> Bool {
   square(sum.per * 25_400) > square(test.limit.units * test.dpi) * sum.norm()
 }
 
+// Whether the sum's bands are at most `micrometers / per` apart.
+pub spec fn has_bands_within(
+  set: [Screen],
+  weights: [Weight],
+  dpi: Dpi,
+  micrometers: Int,
+  per: Int,
+) -> Bool {
+  sum = true_frequency(set, weights, set.size)
+  every cycles: Shift {
+    square(sum.per * 25_400 * per) <= square(micrometers * dpi) * sum.alias(cycles).norm()
+  }
+}
+
+pub proof fn bands_within_limit_pass(
+  set: [Screen],
+  weights: [Weight],
+  test: Test,
+  micrometers: Int,
+  per: Int,
+) {
+  require 0 < micrometers <= test.limit.units * per
+  require has_bands_within(set, weights, test.dpi, micrometers, per)
+  claim not is_too_coarse(set, weights, test)
+
+  sum = true_frequency(set, weights, set.size)
+  prove every cycles: Shift { not is_past_limit(sum.alias(cycles), test) } by {
+    longer_length_still_holds(
+      sum.per * 25_400,
+      sum.alias(cycles).norm(),
+      micrometers * test.dpi,
+      per,
+      test.limit.units * test.dpi,
+    )
+  }
+}
+
+proof fn longer_length_still_holds(period: Int, norm: Int, length: Int, per: Int, longer: Int) {
+  require per > 0,
+    norm >= 0,
+    0 < length <= longer * per,
+    square(period * per) <= square(length) * norm
+  claim square(period) <= square(longer) * norm
+
+  prove square(length) <= square(longer * per)
+  prove square(length) * norm <= square(longer * per) * norm
+  prove square(period) * square(per) <= square(longer) * norm * square(per)
+}
+
 spec fn Fraction.norm(self) -> Int { square(@x) + square(@y) }
 spec fn square(n: Int) -> Int { n * n }
 

@@ -301,6 +301,10 @@ fn request_of(options: Options) -> Request {
   }
 
   claim if succeeds and options.limit is some(limit) { result.test.limit == limit }
+  claim if succeeds and options.limit is none {
+    plans.is_default_limit(result.test.limit, result.inks)
+  }
+
   claim if succeeds {
     result.tolerance.percent == options.spacing_tolerance
       and result.tolerance.degrees == options.angle_tolerance
