@@ -107,8 +107,6 @@ proof fn longer_length_still_holds(period: Int, norm: Int, length: Int, per: Int
     square(period * per) <= square(length) * norm
   claim square(period) <= square(longer) * norm
 
-  prove square(length) <= square(longer * per)
-  prove square(length) * norm <= square(longer * per) * norm
   prove square(period) * square(per) <= square(longer) * norm * square(per)
 }
 

@@ -127,7 +127,6 @@ fn Search.complete(edit self, take open: List<Open>, sieve: Sieve, drift: Int) {
   var is_first = true
   loop {
     invariant every each in open { each.is_within(@choices) }
-    invariant @test == old @test and @choices == old @choices
 
     slack = @drift_to_beat() - (drift + open.sum(each => each.left[0].grid.drift))
     if slack < 0 { return }
