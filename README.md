@@ -92,6 +92,7 @@ Proved of sets, whenever the program gives an answer:
 - **No seam.** Every screen repeats at its own step, its tile, the common cell and the common tile. No cell or tile is empty, and a tile is upright.
 - **Nothing smaller.** The screens don't all repeat at any shorter shift than the common cell's step, or in a narrower upright square than a tile. That's for dots of the size that the proof image shows. Other tones, or inks of one color, might look alike sooner.
 - **No coarse bands.** A set passes exactly when no sum of two inks or more, up to `--order`, makes bands further apart than `--limit` on the printer's pixels. No such sum is skipped, and nothing is rounded. Every recommended set passes, and a rejected set does fail.
+- **The default limit** is five times the widest spacing, rounded up to a thousandth of a millimeter. Bands that are exactly five spacings apart, or closer, always pass it.
 - **Exact or near.** A sum counts as cancelling exactly if it comes to zero or to whole cycles for each pixel, and otherwise as nearly cancelling.
 - **Your inks, your tolerances.** A recommended or rejected set has one screen for each ink, in your order. Each screen's spacing is within your tolerance, give or take a millionth of a pixel. Its angle has been checked too, but that the check measures angles correctly is only tested.
 - **Kept steps.** An ink that you keep has exactly its step in every recommended or rejected set, and never causes the warning that grids were left out. If you keep every ink within its tolerances, and that set passes, it's SET 1 and the only set.
@@ -107,9 +108,9 @@ Proved of films:
 These proofs begin once your options, inks and separations have been read. They end at the sets, cells and beats that the report and the image are made from, and at a film's pixels. So reading, printing and the rest of saving are only tested.
 
 Only tested:
-- **That you get the nearest sets that pass,** or a warning that the search left some out. Finding each ink's grids, and the search, are compared with trying everything on small cases, at every order.
-- **Reading** the command line, each ink and each kept step, and working out the default limit.
-- **The report:** listing each beat once, slowest first, and all the printed text with its rounded measures. test/audit.py recomputes the built program's reports in Python, with their ranking and the inks behind each beat.
+- **That you get the nearest sets that pass,** or a warning that the search left some out. Finding each ink's grids, and the search, are compared with trying everything on small cases, at every order. test/process_angles.sh checks that the search finishes for the four usual angles, from 2,400 to 5,760 dpi.
+- **Reading** the command line, each ink and each kept step. That includes a spacing's exact value, and accepting one of exactly 2 or 10,000 pixels.
+- **The report:** listing each beat once, slowest first, and all the printed text with its rounded measures and its advice. test/audit.py recomputes the built program's reports in Python, with their ranking and the inks behind each beat.
 - **The image,** and the resolution that it records. A test compares every pixel of six patches and their swatches with their sets, and test/audit.py measures the bands in two.
 - **Separations and film files:** reading each separation, matching it to its ink, finding the tone under each pixel, and saving each film under its ink's number. test/films.py recomputes every pixel of the pictures of 60 random jobs in Python.
 - **A film's marks:** the shape of its crosses, and the wording of its label, including the step that you copy for `--keep`.
