@@ -103,6 +103,7 @@ fn run(options: Options) -> u8 {
 
   claim before print(_) { job_of returned _ }
   claim before io.save(_, _, _) { job_of returned _ }
+  claim before io.save_new(_, _, _) { job_of returned _ }
   claim before io.make_folders(_, _) { job_of returned _ }
 
   // Without --replace, only the proof is saved in a way that could replace something.
