@@ -52,3 +52,15 @@ test "the file has the resolution, and every pixel of every band" {
   expect drawing_of(file)
     == drawing(113, layout.height + 72, (column, row) => film.is_black(column, row))
 }
+
+// Each quarter of the picture has its own tone, so no band of rows could stand in for another.
+test "every row of a film that's six bands tall is in its own place" {
+  separation = Separation(Shape(1, 4), Format { maximum: 5 }, [1, 2, 3, 4])
+  layout = Layout { dpi: 300, width: 300, height: 1200 }
+  film = Film(layout, separation, Screen { x: 10, y: 3 }, 1, "teal")
+  saved = drawing_of(film.png())
+  expect saved.lines().size == 1500
+  for row, line in saved.lines() {
+    expect line == drawing(600, 1, (column, _) => film.is_black(column, row))
+  }
+}
