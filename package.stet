@@ -6,4 +6,5 @@ limits src/main.stet
   may read anything
   may edit $--proof, halftone-proof.png, $--films, film-*.png
   only src/places may use system.any_path
-  only src/jobs may use src/places.stet
+  only src/jobs, src/clashes may use src/places.stet
+  only src/jobs may use src/places.path_of

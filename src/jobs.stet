@@ -83,27 +83,3 @@ fn read_separation(file: Str) -> Separation {
 fn size_text(source: Source) -> Text {
   "{source.file} is {source.separation.shape.width} by {source.separation.shape.height} px"
 }
-
-// Refuses outputs that would replace a separation, or each other.
-pub fn Job.check_outputs(self, outputs: [Text]) {
-  for at, output in outputs {
-    for source in @sources { check_apart(output, source.file, "the separation") }
-    for earlier in outputs[..at] { check_apart(output, earlier, "another output,") }
-  }
-}
-
-fn check_apart(output: Str, other: Str, role: Str) {
-  is_same = places.are_same(output, other) catch e {
-    fail Mistake { message: "can't tell where {output} would be saved: {e}" }
-  }
-
-  if is_same {
-    fail Mistake {
-      message: "saving {output} would replace {role} {other}: change --films or --proof",
-    }
-  }
-}
-
-pub fn Job.is_separation_or_proof(self, path: Str, proof_path: Str) -> Bool {
-  places.are_same(path, proof_path) or @sources.any(source => places.are_same(path, source.file))
-}
