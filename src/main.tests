@@ -4,6 +4,7 @@ import server/scenarios { CommandResult, read_file_bytes, run_command, write_fil
 import ./layouts { Layout }
 import ./pgm
 import ./screens { Screen }
+import ./films { Film }
 
 const process = "--dpi 600 cyan:45lpi:15 magenta:45lpi:75 black:45lpi:45"
 
