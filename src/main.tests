@@ -39,3 +39,23 @@ pub fn titles(arguments: Str) -> List<Text> {
     .filter(line => line.starts_with("SET") or line.starts_with("REJ"))
     .map(line => "{line.cut(':').0}")
 }
+
+// Returns what's printed before any films. `sections` has the sets and the advice.
+pub fn whole_report(
+  dpi: Int,
+  limit: Str,
+  sections: Str,
+  order: Int = 3,
+  proof_file: Str = "halftone-proof.png",
+) -> Text {
+  """
+    At {dpi} dpi, with bands at most {limit} mm apart, testing sums of up to {order} frequencies.
+    A step is (right, up) in printer pixels. In a sum, ink(m,n) is m times that ink's frequency
+    along its step, plus n times the one across it.
+
+    {sections}
+
+    The proof image is in {proof_file}.
+
+    """
+}

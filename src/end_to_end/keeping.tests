@@ -1,7 +1,7 @@
 // Keeping screens that are already burned, with --keep.
 
 import server/scenarios { read_file_bytes, run_command }
-import ../main { duo, process, titles, with_separations, with_tool }
+import ../main { duo, process, titles, whole_report, with_separations, with_tool }
 
 test "it finds a yellow that fits three burned screens" with scenarios {
   with_tool(() => {
@@ -10,50 +10,47 @@ test "it finds a yellow that fits three burned screens" with scenarios {
         + "cyan:40lpi:15 magenta:40lpi:75 black:40lpi:45 yellow:40lpi:0"
     )
     expect result.exit_code == 0 and result.stderr == ""
-    expect result.stdout == """
-      At 600 dpi, with bands at most 3.175 mm apart, testing sums of up to 3 frequencies.
-      A step is (right, up) in printer pixels. In a sum, ink(m,n) is m times that ink's frequency
-      along its step, plus n times the one across it.
-
-      SET 1: recommended, 7.1% from what you asked for
-        ink      step        tile    lpi   spacing          angle
-        cyan     (13, 4)   185 px  44.11  0.576 mm  -9.3%  17.10°  +2.1°
-        magenta  (3, 15)    78 px  39.22  0.648 mm  +2.0%  78.69°  +3.7°
-        black    (11, 10)  221 px  40.36  0.629 mm  -0.9%  42.27°  -2.7°
-        yellow   (14, 0)    14 px  42.86  0.593 mm  -6.7%   0.00°   0.0°
-        Common cell: a square on the step (30576, 1638), 1.30 m wide
-        Common tile: an upright square of 1717170 px, 72.69 m wide
-        Nearly cancel: the slowest 1 of 184 beats, 0 over the limit
-          2.978 mm apart  at 121°  cyan(1,0) + magenta(-1,0) + black(0,1)
-        Cancel exactly: none
-
-      SET 2: recommended, 7.8% from what you asked for
-        ink      step        tile    lpi   spacing          angle
-        cyan     (13, 4)   185 px  44.11  0.576 mm  -9.3%  17.10°  +2.1°
-        magenta  (3, 15)    78 px  39.22  0.648 mm  +2.0%  78.69°  +3.7°
-        black    (11, 10)  221 px  40.36  0.629 mm  -0.9%  42.27°  -2.7°
-        yellow   (14, 1)   197 px  42.75  0.594 mm  -6.4%   4.09°  +4.1°
-        Common cell: a square on the step (26637, 34281), 1.84 m wide
-        Common tile: an upright square of 48326070 px, over 1 km wide
-        Nearly cancel: the slowest 1 of 184 beats, 0 over the limit
-          2.978 mm apart  at 121°  cyan(1,0) + magenta(-1,0) + black(0,1)
-        Cancel exactly: none
-
-      REJECTED: the nearest grids make bands that are too coarse
-        ink      step        tile    lpi   spacing          angle
-        cyan     (13, 4)   185 px  44.11  0.576 mm  -9.3%  17.10°  +2.1°
-        magenta  (3, 15)    78 px  39.22  0.648 mm  +2.0%  78.69°  +3.7°
-        black    (11, 10)  221 px  40.36  0.629 mm  -0.9%  42.27°  -2.7°
-        yellow   (15, 0)    15 px  40.00  0.635 mm   0.0%   0.00°   0.0°
-        Common cell: a square on the step (6435, 2535), 292.791 mm wide
-        Common tile: an upright square of 245310 px, 10.38 m wide
-        Nearly cancel: the slowest 1 of 184 beats, 1 over the limit
-          3.238 mm apart  at 79°  magenta(1,0) + yellow(0,-1)  TOO COARSE
-        Cancel exactly: none
-
-      The proof image is in halftone-proof.png.
-
+    expect result.stdout == whole_report(
+      600,
+      "3.175",
       """
+        SET 1: recommended, 7.1% from what you asked for
+          ink      step        tile    lpi   spacing          angle
+          cyan     (13, 4)   185 px  44.11  0.576 mm  -9.3%  17.10°  +2.1°
+          magenta  (3, 15)    78 px  39.22  0.648 mm  +2.0%  78.69°  +3.7°
+          black    (11, 10)  221 px  40.36  0.629 mm  -0.9%  42.27°  -2.7°
+          yellow   (14, 0)    14 px  42.86  0.593 mm  -6.7%   0.00°   0.0°
+          Common cell: a square on the step (30576, 1638), 1.30 m wide
+          Common tile: an upright square of 1717170 px, 72.69 m wide
+          Nearly cancel: the slowest 1 of 184 beats, 0 over the limit
+            2.978 mm apart  at 121°  cyan(1,0) + magenta(-1,0) + black(0,1)
+          Cancel exactly: none
+
+        SET 2: recommended, 7.8% from what you asked for
+          ink      step        tile    lpi   spacing          angle
+          cyan     (13, 4)   185 px  44.11  0.576 mm  -9.3%  17.10°  +2.1°
+          magenta  (3, 15)    78 px  39.22  0.648 mm  +2.0%  78.69°  +3.7°
+          black    (11, 10)  221 px  40.36  0.629 mm  -0.9%  42.27°  -2.7°
+          yellow   (14, 1)   197 px  42.75  0.594 mm  -6.4%   4.09°  +4.1°
+          Common cell: a square on the step (26637, 34281), 1.84 m wide
+          Common tile: an upright square of 48326070 px, over 1 km wide
+          Nearly cancel: the slowest 1 of 184 beats, 0 over the limit
+            2.978 mm apart  at 121°  cyan(1,0) + magenta(-1,0) + black(0,1)
+          Cancel exactly: none
+
+        REJECTED: the nearest grids make bands that are too coarse
+          ink      step        tile    lpi   spacing          angle
+          cyan     (13, 4)   185 px  44.11  0.576 mm  -9.3%  17.10°  +2.1°
+          magenta  (3, 15)    78 px  39.22  0.648 mm  +2.0%  78.69°  +3.7°
+          black    (11, 10)  221 px  40.36  0.629 mm  -0.9%  42.27°  -2.7°
+          yellow   (15, 0)    15 px  40.00  0.635 mm   0.0%   0.00°   0.0°
+          Common cell: a square on the step (6435, 2535), 292.791 mm wide
+          Common tile: an upright square of 245310 px, 10.38 m wide
+          Nearly cancel: the slowest 1 of 184 beats, 1 over the limit
+            3.238 mm apart  at 79°  magenta(1,0) + yellow(0,-1)  TOO COARSE
+          Cancel exactly: none
+        """,
+    )
   })
 }
 
@@ -62,26 +59,23 @@ test "--grids only limits the inks that aren't kept" with scenarios {
     result =
       run_command("--dpi 300 --beats 1 --grids 1 --keep teal:9,2 teal:30lpi:15 black:30lpi:45")
     expect result.exit_code == 0 and result.stderr == ""
-    expect result.stdout == """
-      At 300 dpi, with bands at most 4.234 mm apart, testing sums of up to 3 frequencies.
-      A step is (right, up) in printer pixels. In a sum, ink(m,n) is m times that ink's frequency
-      along its step, plus n times the one across it.
-
-      SET 1: recommended, 4.9% from what you asked for
-        ink    step     tile    lpi   spacing          angle
-        teal   (9, 2)  85 px  32.54  0.781 mm  -7.8%  12.53°  -2.5°
-        black  (7, 7)  14 px  30.30  0.838 mm  -1.0%  45.00°   0.0°
-        Common cell: a square on the step (49, 77), 7.727 mm wide
-        Common tile: an upright square of 1190 px, 100.753 mm wide
-        Nearly cancel: the slowest 1 of 20 beats, 0 over the limit
-          1.932 mm apart  at 58°  teal(1,0) + black(-1,1)
-        Cancel exactly: none
-
-      Only each ink's nearest 1 grid was tried. To try more, raise --grids.
-
-      The proof image is in halftone-proof.png.
-
+    expect result.stdout == whole_report(
+      300,
+      "4.234",
       """
+        SET 1: recommended, 4.9% from what you asked for
+          ink    step     tile    lpi   spacing          angle
+          teal   (9, 2)  85 px  32.54  0.781 mm  -7.8%  12.53°  -2.5°
+          black  (7, 7)  14 px  30.30  0.838 mm  -1.0%  45.00°   0.0°
+          Common cell: a square on the step (49, 77), 7.727 mm wide
+          Common tile: an upright square of 1190 px, 100.753 mm wide
+          Nearly cancel: the slowest 1 of 20 beats, 0 over the limit
+            1.932 mm apart  at 58°  teal(1,0) + black(-1,1)
+          Cancel exactly: none
+
+        Only each ink's nearest 1 grid was tried. To try more, raise --grids.
+        """,
+    )
   })
 }
 
@@ -92,35 +86,32 @@ test "--use chooses among the sets that have the kept step" with scenarios {
         + "--separation teal:t.pgm teal:30lpi:15 black:30lpi:45"
     )
     expect result.exit_code == 0 and result.stderr == ""
-    expect result.stdout == """
-      At 300 dpi, with bands at most 4.234 mm apart, testing sums of up to 3 frequencies.
-      A step is (right, up) in printer pixels. In a sum, ink(m,n) is m times that ink's frequency
-      along its step, plus n times the one across it.
+    expect result.stdout
+      == whole_report(
+        300,
+        "4.234",
+        """
+          SET 1: recommended, 7.3% from what you asked for
+            ink    step       tile    lpi   spacing          angle
+            teal   (10, 3)  109 px  28.73  0.884 mm  +4.4%  16.70°  +1.7°
+            black  (7, 8)   113 px  28.22  0.900 mm  +6.3%  48.81°  +3.8°
+            Common cell: a square on the step (46, 101), 9.396 mm wide
+            Common tile: an upright square of 12317 px, 1.04 m wide
+            Nearly cancel: the slowest 1 of 20 beats, 0 over the limit
+              1.879 mm apart  at 66°  teal(1,0) + black(-1,1)
+            Cancel exactly: none
 
-      SET 1: recommended, 7.3% from what you asked for
-        ink    step       tile    lpi   spacing          angle
-        teal   (10, 3)  109 px  28.73  0.884 mm  +4.4%  16.70°  +1.7°
-        black  (7, 8)   113 px  28.22  0.900 mm  +6.3%  48.81°  +3.8°
-        Common cell: a square on the step (46, 101), 9.396 mm wide
-        Common tile: an upright square of 12317 px, 1.04 m wide
-        Nearly cancel: the slowest 1 of 20 beats, 0 over the limit
-          1.879 mm apart  at 66°  teal(1,0) + black(-1,1)
-        Cancel exactly: none
-
-      SET 2: recommended, 8.1% from what you asked for
-        ink    step       tile    lpi   spacing          angle
-        teal   (10, 2)   52 px  29.42  0.863 mm  +2.0%  11.31°  -3.7°
-        black  (7, 8)   113 px  28.22  0.900 mm  +6.3%  48.81°  +3.8°
-        Common cell: a square on the step (54, 94), 9.178 mm wide
-        Common tile: an upright square of 5876 px, 497.501 mm wide
-        Nearly cancel: the slowest 1 of 20 beats, 0 over the limit
-          2.226 mm apart  at 74°  teal(1,0) + black(-1,1)
-        Cancel exactly: none
-
-      The proof image is in halftone-proof.png.
-      The film for teal, from SET 2, is in film-1.png: 600 by 450 px.
-
-      """
+          SET 2: recommended, 8.1% from what you asked for
+            ink    step       tile    lpi   spacing          angle
+            teal   (10, 2)   52 px  29.42  0.863 mm  +2.0%  11.31°  -3.7°
+            black  (7, 8)   113 px  28.22  0.900 mm  +6.3%  48.81°  +3.8°
+            Common cell: a square on the step (54, 94), 9.178 mm wide
+            Common tile: an upright square of 5876 px, 497.501 mm wide
+            Nearly cancel: the slowest 1 of 20 beats, 0 over the limit
+              2.226 mm apart  at 74°  teal(1,0) + black(-1,1)
+            Cancel exactly: none
+          """,
+      ) + "The film for teal, from SET 2, is in film-1.png: 600 by 450 px.\n"
   })
 }
 
@@ -131,25 +122,22 @@ test "with every ink kept, the report and the films have just that set" with sce
         + "--separation black:t.pgm teal:30lpi:-15 black:30lpi:45"
     )
     expect result.exit_code == 0 and result.stderr == ""
-    expect result.stdout == """
-      At 300 dpi, with bands at most 4.234 mm apart, testing sums of up to 3 frequencies.
-      A step is (right, up) in printer pixels. In a sum, ink(m,n) is m times that ink's frequency
-      along its step, plus n times the one across it.
-
-      SET 1: recommended, 9.1% from what you asked for
-        ink    step       tile    lpi   spacing           angle
-        teal   (9, -2)   85 px  32.54  0.781 mm  -7.8%  -12.53°  +2.5°
-        black  (8, 7)   113 px  28.22  0.900 mm  +6.3%   41.19°  -3.8°
-        Common cell: a square on the step (86, 47), 8.298 mm wide
-        Common tile: an upright square of 9605 px, 813.223 mm wide
-        Nearly cancel: the slowest 1 of 20 beats, 0 over the limit
-          2.766 mm apart  at 119°  teal(1,0) + black(-1,1)
-        Cancel exactly: none
-
-      The proof image is in halftone-proof.png.
-      The film for black, from SET 1, is in film-2.png: 600 by 450 px.
-
-      """
+    expect result.stdout
+      == whole_report(
+        300,
+        "4.234",
+        """
+          SET 1: recommended, 9.1% from what you asked for
+            ink    step       tile    lpi   spacing           angle
+            teal   (9, -2)   85 px  32.54  0.781 mm  -7.8%  -12.53°  +2.5°
+            black  (8, 7)   113 px  28.22  0.900 mm  +6.3%   41.19°  -3.8°
+            Common cell: a square on the step (86, 47), 8.298 mm wide
+            Common tile: an upright square of 9605 px, 813.223 mm wide
+            Nearly cancel: the slowest 1 of 20 beats, 0 over the limit
+              2.766 mm apart  at 119°  teal(1,0) + black(-1,1)
+            Cancel exactly: none
+          """,
+      ) + "The film for black, from SET 1, is in film-2.png: 600 by 450 px.\n"
   })
 }
 

@@ -3,38 +3,35 @@
 import server/scenarios { CommandResult, read_file_bytes, run_command, write_file }
 import ../films { Film }
 import ../layouts { Layout }
-import ../main { blocks, duo, ramp, with_separations, with_tool }
+import ../main { blocks, duo, ramp, whole_report, with_separations, with_tool }
 import ../pgm
 import ../screens { Screen }
 
-const duo_report = """
-  At 300 dpi, with bands at most 4.234 mm apart, testing sums of up to 3 frequencies.
-  A step is (right, up) in printer pixels. In a sum, ink(m,n) is m times that ink's frequency
-  along its step, plus n times the one across it.
-
-  SET 1: recommended, 3.2% from what you asked for
-    ink    step       tile    lpi   spacing          angle
-    teal   (10, 3)  109 px  28.73  0.884 mm  +4.4%  16.70°  +1.7°
-    black  (7, 7)    14 px  30.30  0.838 mm  -1.0%  45.00°   0.0°
-    Common cell: a square on the step (49, 91), 8.751 mm wide
-    Common tile: an upright square of 1526 px, 129.201 mm wide
-    Nearly cancel: the slowest 1 of 20 beats, 0 over the limit
-      1.750 mm apart  at 25°  teal(1,0) + black(-1,0)
-    Cancel exactly: none
-
-  SET 2: recommended, 3.9% from what you asked for
-    ink    step      tile    lpi   spacing          angle
-    teal   (10, 2)  52 px  29.42  0.863 mm  +2.0%  11.31°  -3.7°
-    black  (7, 7)   14 px  30.30  0.838 mm  -1.0%  45.00°   0.0°
-    Common cell: a square on the step (70, 14), 6.044 mm wide
-    Common tile: an upright square of 364 px, 30.819 mm wide
-    Nearly cancel: the slowest 1 of 20 beats, 0 over the limit
-      1.911 mm apart  at 173°  teal(1,1) + black(-1,0)
-    Cancel exactly: none
-
-  The proof image is in halftone-proof.png.
-
+const duo_report = whole_report(
+  300,
+  "4.234",
   """
+    SET 1: recommended, 3.2% from what you asked for
+      ink    step       tile    lpi   spacing          angle
+      teal   (10, 3)  109 px  28.73  0.884 mm  +4.4%  16.70°  +1.7°
+      black  (7, 7)    14 px  30.30  0.838 mm  -1.0%  45.00°   0.0°
+      Common cell: a square on the step (49, 91), 8.751 mm wide
+      Common tile: an upright square of 1526 px, 129.201 mm wide
+      Nearly cancel: the slowest 1 of 20 beats, 0 over the limit
+        1.750 mm apart  at 25°  teal(1,0) + black(-1,0)
+      Cancel exactly: none
+
+    SET 2: recommended, 3.9% from what you asked for
+      ink    step      tile    lpi   spacing          angle
+      teal   (10, 2)  52 px  29.42  0.863 mm  +2.0%  11.31°  -3.7°
+      black  (7, 7)   14 px  30.30  0.838 mm  -1.0%  45.00°   0.0°
+      Common cell: a square on the step (70, 14), 6.044 mm wide
+      Common tile: an upright square of 364 px, 30.819 mm wide
+      Nearly cancel: the slowest 1 of 20 beats, 0 over the limit
+        1.911 mm apart  at 173°  teal(1,1) + black(-1,0)
+      Cancel exactly: none
+    """,
+)
 
 test "it saves a film for each separation, in the inks' order, after the same report and proof"
     with scenarios {

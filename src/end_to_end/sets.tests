@@ -1,7 +1,7 @@
 // Choosing sets, and the requests that get none.
 
 import server/scenarios { run_command }
-import ../main { process, titles, with_tool }
+import ../main { process, titles, whole_report, with_tool }
 
 test "it ranks sets, and says why the nearest grids aren't among them" with scenarios {
   with_tool(() => {
@@ -52,24 +52,22 @@ test "bands that a sum makes against the printer's own pixels count too" with sc
 test "bands exactly five spacings apart pass the default limit" with scenarios {
   with_tool(() => {
     result = run_command("--dpi 720 --sets 1 --beats 1 a:30lpi:0 b:32lpi:10")
-    expect result.exit_code == 0 and result.stdout == """
-      At 720 dpi, with bands at most 4.234 mm apart, testing sums of up to 3 frequencies.
-      A step is (right, up) in printer pixels. In a sum, ink(m,n) is m times that ink's frequency
-      along its step, plus n times the one across it.
-
-      SET 1: recommended, 0.4% from what you asked for
-        ink  step       tile    lpi   spacing          angle
-        a    (24, 0)   24 px  30.00  0.847 mm   0.0%   0.00°   0.0°
-        b    (22, 4)  250 px  32.20  0.789 mm  -0.6%  10.30°  +0.3°
-        Common cell: a square on the step (264, 48), 9.466 mm wide
-        Common tile: an upright square of 3000 px, 105.833 mm wide
-        Nearly cancel: the slowest 1 of 20 beats, 0 over the limit
-          4.233 mm apart  at 164°  a(1,0) + b(-1,0)
-        Cancel exactly: none
-
-      The proof image is in halftone-proof.png.
-
-      """
+    expect result.exit_code == 0
+      and result.stdout == whole_report(
+        720,
+        "4.234",
+        """
+          SET 1: recommended, 0.4% from what you asked for
+            ink  step       tile    lpi   spacing          angle
+            a    (24, 0)   24 px  30.00  0.847 mm   0.0%   0.00°   0.0°
+            b    (22, 4)  250 px  32.20  0.789 mm  -0.6%  10.30°  +0.3°
+            Common cell: a square on the step (264, 48), 9.466 mm wide
+            Common tile: an upright square of 3000 px, 105.833 mm wide
+            Nearly cancel: the slowest 1 of 20 beats, 0 over the limit
+              4.233 mm apart  at 164°  a(1,0) + b(-1,0)
+            Cancel exactly: none
+          """,
+      )
   })
 }
 
