@@ -59,3 +59,17 @@ pub fn whole_report(
 
     """
 }
+
+// Runs a request that has to be refused with no report and nothing written, and returns the
+// message.
+pub fn refusal_of(arguments: Str, exit_code: Int = 2) -> Text {
+  contents = disk_contents()
+  result = run_command(arguments)
+  expect result.exit_code == exit_code and result.stdout == ""
+  expect disk_contents() == contents
+  result.stderr
+}
+
+fn disk_contents() -> (Map<Text, List<u8>>, Map<Text, Bool>) {
+  scenarios.main_host().edit_disk(disk => (disk.files, disk.folders))
+}

@@ -1,7 +1,7 @@
 // Keeping screens that are already burned, with --keep.
 
 import server/scenarios { read_file_bytes, run_command }
-import ../main { duo, process, titles, whole_report, with_separations, with_tool }
+import ../main { duo, process, refusal_of, titles, whole_report, with_separations, with_tool }
 
 test "it finds a yellow that fits three burned screens" with scenarios {
   with_tool(() => {
@@ -166,9 +166,8 @@ test "a whole kept set with coarse bands gets no films" with scenarios {
 test "a kept step outside the tolerances gets no set, until they're widened" with scenarios {
   with_tool(() => {
     for step in ["10,-3", "-3,10", "1,0", "15000,-15000"] {
-      result = run_command("--keep teal:{step} {duo}")
-      expect result.exit_code == 1 and result.stdout == ""
-      expect result.stderr.contains("the --keep step for teal isn't near enough")
+      expect refusal_of("--keep teal:{step} {duo}", exit_code: 1)
+        .contains("the --keep step for teal isn't near enough")
     }
 
     expect run_command("--keep teal:10,-3 --angle-tolerance 32 {duo}").exit_code == 0
@@ -186,8 +185,6 @@ test "a bad --keep exits with 2, names its ink and writes nothing" with scenario
 
   job = each("", "--width 5 --separation teal:t.pgm")
   with_separations(() => {
-    result = run_command("{arguments} {job} {duo}")
-    expect result.exit_code == 2 and result.stdout == "" and result.stderr.contains(message)
-    expect read_file_bytes("halftone-proof.png") is none and read_file_bytes("film-1.png") is none
+    expect refusal_of("{arguments} {job} {duo}").contains(message)
   })
 }

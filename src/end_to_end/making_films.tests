@@ -3,7 +3,7 @@
 import server/scenarios { CommandResult, read_file_bytes, run_command, write_file }
 import ../films { Film }
 import ../layouts { Layout }
-import ../main { blocks, duo, ramp, whole_report, with_separations, with_tool }
+import ../main { blocks, duo, ramp, refusal_of, whole_report, with_separations, with_tool }
 import ../pgm
 import ../screens { Screen }
 
@@ -172,10 +172,7 @@ test "a bad request for films exits with 2, names what's at fault and writes not
     write_file("short.pgm", "P2\n4 2\n255\n0 85 170 255\n255 170 85\n")
     write_file("small.pgm", "P2 2 1 1 0 1")
     write_file("notes.png", "some notes")
-    result = run_command("{arguments} {duo}")
-    expect result.exit_code == 2 and result.stdout == ""
-    expect result.stderr.contains(message)
-    expect read_file_bytes("halftone-proof.png") is none and read_file_bytes("film-1.png") is none
+    expect refusal_of("{arguments} {duo}").contains(message)
   })
 }
 
@@ -188,8 +185,6 @@ test "a film with a side over 40,000 pixels is refused, naming --dpi" with scena
 
   with_separations(() => {
     write_file("tall.pgm", "P2 1 2 1 0 1")
-    result = run_command("--dpi 20000 {arguments} teal:30lpi:15 black:30lpi:45")
-    expect result.exit_code == 2 and result.stdout == "" and result.stderr.contains("--dpi")
-    expect read_file_bytes("halftone-proof.png") is none and read_file_bytes("film-1.png") is none
+    expect refusal_of("--dpi 20000 {arguments} teal:30lpi:15 black:30lpi:45").contains("--dpi")
   })
 }

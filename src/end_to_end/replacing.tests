@@ -2,7 +2,7 @@
 
 import sim
 import server/scenarios { read_file_bytes, run_command, write_file }
-import ../main { both_films, burned, duo, ramp, small_job, with_separations, with_tool }
+import ../main { both_films, burned, duo, ramp, refusal_of, small_job, with_separations, with_tool }
 
 test "no film or proof may replace a separation, or each other" with scenarios {
   (file, arguments, message) = each(
@@ -17,10 +17,9 @@ test "no film or proof may replace a separation, or each other" with scenarios {
   flag = each("", "--replace")
   with_separations(() => {
     write_file(file, ramp)
-    result = run_command("{flag} --width 25.4 {arguments} {duo}")
-    expect result.exit_code == 2 and result.stdout == "" and not result.stderr.contains("--replace")
-    expect result.stderr.contains("would replace") and result.stderr.contains(message)
-    expect read_file_bytes(file) == ramp.bytes and read_file_bytes("out/film-1.png") is none
+    refusal = refusal_of("{flag} --width 25.4 {arguments} {duo}")
+    expect refusal.contains("would replace") and refusal.contains(message)
+    expect not refusal.contains("--replace")
   })
 }
 
@@ -36,7 +35,7 @@ test "on a disk that ignores case, a film still replaces no separation or proof"
   with_separations(() => {
     scenarios.main_host().edit_disk(disk => { disk.ignores_case = true })
     write_file("FILM-2.png", ramp)
-    expect run_command("--width 5 --separation black:FILM-2.png {duo}").exit_code == 2
+    expect refusal_of("--width 5 --separation black:FILM-2.png {duo}").contains("would replace")
 
     result = run_command("--width 5 --proof FILM-1.png --separation teal:t.pgm {duo}")
     expect result.exit_code == 3 and result.stderr.contains("would replace")
@@ -46,12 +45,9 @@ test "on a disk that ignores case, a film still replaces no separation or proof"
 test "a new ink in black's old place doesn't replace black's film" with scenarios {
   with_separations(() => {
     write_file("out/film-3.png", "the black film\n")
-    result =
-      run_command("--sets 1 --beats 1 --width 25.4 --films out --separation yellow:t.pgm {burned}")
-    expect result.exit_code == 2 and result.stdout == ""
-    expect result.stderr.contains("out/film-3.png") and result.stderr.contains("--replace")
-    expect read_file_bytes("out/film-3.png") == "the black film\n".bytes
-    expect read_file_bytes("halftone-proof.png") is none
+    refusal =
+      refusal_of("--sets 1 --beats 1 --width 25.4 --films out --separation yellow:t.pgm {burned}")
+    expect refusal.contains("out/film-3.png") and refusal.contains("--replace")
   })
 }
 
@@ -61,21 +57,16 @@ test "whichever films' names are taken, the first is named and nothing is writte
   outcome = each("", "--limit 1", "--use 3", "--angle-tolerance 0")  // Only the first gets films.
   with_separations(() => {
     for number in taken { write_file("out/film-{number}.png{below}", "old") }
-    result = run_command("{outcome} {both_films}")
-    expect result.exit_code == 2 and result.stdout == "" and result.stderr.contains("--replace")
-    expect result.stderr.contains("out/film-{taken[0]}.png") and result.stderr.count("film-") == 1
-    expect read_file_bytes("halftone-proof.png") is none
-    for number in 1..=2 {
-      left = read_file_bytes("out/film-{number}.png{if taken.has(number) { below } else { "" }}")
-      expect if taken.has(number) { left == "old".bytes } else { left is none }
-    }
+    refusal = refusal_of("{outcome} {both_films}")
+    expect refusal.contains("--replace")
+    expect refusal.contains("out/film-{taken[0]}.png") and refusal.count("film-") == 1
   })
 }
 
 test "making the same films again needs --replace too" with scenarios {
   with_separations(() => {
     first = run_command(both_films)
-    expect first.exit_code == 0 and run_command(both_films).exit_code == 2
+    expect first.exit_code == 0 and refusal_of(both_films).contains("--replace")
     expect run_command("--replace {both_films}") == first
   })
 }

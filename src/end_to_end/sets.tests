@@ -1,7 +1,7 @@
 // Choosing sets, and the requests that get none.
 
 import server/scenarios { run_command }
-import ../main { process, titles, whole_report, with_tool }
+import ../main { process, refusal_of, titles, whole_report, with_tool }
 
 test "it ranks sets, and says why the nearest grids aren't among them" with scenarios {
   with_tool(() => {
@@ -74,10 +74,8 @@ test "bands exactly five spacings apart pass the default limit" with scenarios {
 test "it exits with 1 if it has nothing to recommend" with scenarios {
   with_tool(() => {
     expect run_command("{process} --limit 0.5").exit_code == 1
-
-    result = run_command("{process} --angle-tolerance 0")
-    expect result.exit_code == 1
-      and result.stderr.contains("no whole-number grid is near enough for cyan")
+    expect refusal_of("{process} --angle-tolerance 0", exit_code: 1)
+      .contains("no whole-number grid is near enough for cyan")
   })
 }
 
@@ -98,9 +96,5 @@ test "a bad request exits with 2, and says what's wrong" with scenarios {
     ),
   )
 
-  with_tool(() => {
-    result = run_command(arguments)
-    expect result.exit_code == 2 and result.stdout == ""
-    expect result.stderr.contains(message)
-  })
+  with_tool(() => { expect refusal_of(arguments).contains(message) })
 }
