@@ -3,7 +3,7 @@
 import server/scenarios { CommandResult, read_file_bytes, run_command, write_file }
 import ../films { Film }
 import ../layouts { Layout }
-import ../main { blocks, duo, ramp, refusal_of, whole_report, with_separations, with_tool }
+import ../main { blocks, caution, duo, ramp, refusal_of, whole_report, with_separations, with_tool }
 import ../pgm
 import ../screens { Screen }
 
@@ -80,6 +80,47 @@ test "a film has the chosen set's screen, and --replace saves it over an old one
     layout = Layout { dpi: 300, width: 60, height: 30 }
     expect read_file_bytes("out/film-1.png")
       == Film(layout, pgm.decode(ramp), Screen { x: 10, y: 2 }, 1, "teal").png()
+  })
+}
+
+test "a tall separation makes a tall film, beside a proof that has a film's name" with scenarios {
+  tall = "P2\n1 4\n5\n1\n2\n3\n4\n"
+  with_tool(() => {
+    write_file("tall.pgm", tall)
+    write_file("out/film-2.png", "an old film\n")
+    write_file("out/film-3.png", "an old proof\n")
+    result = run_command(
+      "--dpi 300 --sets 1 --beats 1 --width 25.4 --films out/ --proof out/film-3.png "
+        + "--separation teal:tall.pgm teal:30lpi:15 black:28lpi:50"
+    )
+    report = whole_report(
+      300,
+      "4.536",
+      """
+        SET 1: recommended, 3.8% from what you asked for
+          ink    step       tile    lpi   spacing          angle
+          teal   (10, 3)  109 px  28.73  0.884 mm  +4.4%  16.70°  +1.7°
+          black  (7, 8)   113 px  28.22  0.900 mm  -0.8%  48.81°  -1.2°
+          Common cell: a square on the step (46, 101), 9.396 mm wide
+          Common tile: an upright square of 12317 px, 1.04 m wide
+          Nearly cancel: the slowest 1 of 20 beats, 0 over the limit
+            1.879 mm apart  at 66°  teal(1,0) + black(-1,1)
+          Cancel exactly: none
+        """,
+      proof_file: "out/film-3.png",
+    )
+    expect result == CommandResult {
+      stdout: report
+        + "The film for teal, from SET 1, is in out/film-1.png: 600 by 1500 px.\n"
+        + "out/film-2.png {caution}\n",
+    }
+
+    // The tests of films.stet read back every row of this film.
+    layout = Layout { dpi: 300, width: 300, height: 1200 }
+    expect read_file_bytes("out/film-1.png")
+      == Film(layout, pgm.decode(tall), Screen { x: 10, y: 3 }, 1, "teal").png()
+    expect read_file_bytes("out/film-2.png") == "an old film\n".bytes
+    expect read_file_bytes("out/film-3.png") is some(image) and image[1..].starts_with("PNG")
   })
 }
 
