@@ -1,17 +1,7 @@
 import math { tau }
+import ./helpers { ShortStep, limit_of, pixels_in_mm, set_of, sum_of }
 
-type Short = Int where -12 <= it <= 12
-data ShortStep { x: Short, y: Short } where x != 0 or y != 0
 type Pixels = Int where 1 <= it <= 150
-
-fn set_of(steps: [(Int, Int)]) -> List<Screen> { steps.map(((x, y)) => Screen { x, y }) }
-
-fn sum_of(pairs: [(Int, Int)]) -> List<Weight> {
-  pairs.map(((along, across)) => Weight { along, across })
-}
-
-// At 254 dpi, a pixel is a tenth of a millimeter.
-fn limit_of(limit: Millimeters, order: Order) -> Test { Test { dpi: 254, limit, order } }
 
 test "a beat that's exactly at the limit passes, and one a micrometer over it doesn't" {
   set = set_of([(10, 0), (11, 0)])
@@ -48,20 +38,20 @@ test "a sum that misses zero by less than a trillionth doesn't cancel" {
 }
 
 // The printer's formula for two rulings, which knows nothing of sums or fractions.
-fn textbook_period(a: ShortStep, b: ShortStep) -> F64 {
+fn textbook_period(a: ShortStep<12>, b: ShortStep<12>) -> F64 {
   p = F64(a.x).hypot(F64(a.y))
   q = F64(b.x).hypot(F64(b.y))
   between = F64(a.y).atan2(F64(a.x)) - F64(b.y).atan2(F64(b.x))
   p * q / (p * p + q * q - 2.0 * p * q * max(between.cos().abs(), between.sin().abs())).sqrt()
 }
 
-test "two inks beat as the textbook says" (a: ShortStep, b: ShortStep, limit: Pixels) {
-  set = set_of([(a.x, a.y), (b.x, b.y)])
+test "two inks beat as the textbook says" (a: ShortStep<12>, b: ShortStep<12>, limit: Pixels) {
+  set = [a.screen(), b.screen()]
 
   // The textbook knows nothing of pixels, which matter to dots this close. The next test has those.
   if set.any(screen => screen.spacing() < 2.5) { return }
 
-  rule = limit_of(Millimeters.units(100 * limit), 2)
+  rule = limit_of(pixels_in_mm(limit), 2)
   found = survey(set, rule)
   is_same_grid = [(a.x, a.y), (-a.y, a.x), (-a.x, -a.y), (a.y, -a.x)].has((b.x, b.y))
   expect found.exact.size == if is_same_grid { 1 } else { 0 }
@@ -86,12 +76,12 @@ fn advance(set: [Screen], weights: [Weight], x: Int, y: Int) -> F64 {
 }
 
 test "each sum beats as its wave does from one pixel to the next" (
-  a: ShortStep,
-  b: ShortStep,
+  a: ShortStep<12>,
+  b: ShortStep<12>,
   limit: Pixels,
 ) {
-  set = set_of([(a.x, a.y), (b.x, b.y)])
-  rule = limit_of(Millimeters.units(100 * limit), each(2, 5))
+  set = [a.screen(), b.screen()]
+  rule = limit_of(pixels_in_mm(limit), each(2, 5))
   found = survey(set, rule)
   for weights in found.exact {
     expect advance(set, weights, 1, 0).hypot(advance(set, weights, 0, 1)) < 1e-9

@@ -1,7 +1,6 @@
-type Short = Int where -4 <= it <= 4
-data ShortStep { x: Short, y: Short } where x != 0 or y != 0
+import ./helpers { ShortStep, set_of }
 
-fn cell_of(steps: [(Int, Int)]) -> Cell { common_cell(steps.map(((x, y)) => Screen { x, y })) }
+fn cell_of(steps: [(Int, Int)]) -> Cell { common_cell(set_of(steps)) }
 
 fn is_shared_dot(steps: [(Int, Int)], x: Int, y: Int) -> Bool {
   steps.all(
@@ -28,9 +27,9 @@ test "a cell can be wider than 64 bits can count" {
 }
 
 test "trying every point finds the same smallest cells" (
-  a: ShortStep,
-  b: ShortStep,
-  c: ShortStep?,
+  a: ShortStep<4>,
+  b: ShortStep<4>,
+  c: ShortStep<4>?,
 ) {
   var steps: List<(Int, Int)> = [(a.x, a.y), (b.x, b.y)]
   if c is some(third) { steps.push((third.x, third.y)) }

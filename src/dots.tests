@@ -1,7 +1,4 @@
-import ./helpers { drawing }
-
-type Short = Int where -9 <= it <= 9
-data Step { x: Short, y: Short } where x != 0 or y != 0
+import ./helpers { ShortStep, drawing }
 
 test "on (3, 1), half tone makes five-pixel plus signs" {
   dot = Dot(Screen { x: 3, y: 1 })
@@ -20,7 +17,7 @@ test "of pixels that are as near, the lower is inked first, and then the left" {
 }
 
 // A square on each leg of the step, side by side, has one of each of a dot's pixels.
-fn two_squares(step: Step) -> List<(Int, Int)> {
+fn two_squares(step: ShortStep<9>) -> List<(Int, Int)> {
   (a, b) = if step.x * step.y < 0 {
     (step.y.abs(), step.x.abs())
   } else {
@@ -31,11 +28,11 @@ fn two_squares(step: Step) -> List<(Int, Int)> {
 }
 
 test "each darker tone adds one pixel to a dot, anywhere on the plane" (
-  step: Step,
+  step: ShortStep<9>,
   left: i16,
   bottom: i16,
 ) {
-  dot = Dot(Screen { x: step.x, y: step.y })
+  dot = Dot(step.screen())
   pixels = two_squares(step)
   var lighter = List<(Int, Int)>()
   for share in 0..=pixels.size {
@@ -46,8 +43,8 @@ test "each darker tone adds one pixel to a dot, anywhere on the plane" (
   }
 }
 
-test "a tone repeats at each step" (step: Step, x: i32, y: i32, ink: u8) {
-  dot = Dot(Screen { x: step.x, y: step.y })
+test "a tone repeats at each step" (step: ShortStep<9>, x: i32, y: i32, ink: u8) {
+  dot = Dot(step.screen())
   tone = Tone { ink, solid: 255 }
   expect dot.inks(x + step.x, y + step.y, tone) == dot.inks(x, y, tone)
   expect dot.inks(x - step.y, y + step.x, tone) == dot.inks(x, y, tone)

@@ -1,5 +1,35 @@
+// What the tests of several modules share.
+
+import ./beats { Beat, Millimeters, Test }
 import ./inks { Ink }
+import ./screens { Screen }
 import ./separations { Separation }
+import ./sums { Order, Weight }
+
+// Unless a test says otherwise, it's on this printer, where a pixel is a tenth of a millimeter.
+const handy_dpi = 254
+
+pub type Within<reach> = Int where -reach <= it <= reach
+
+// A step that's short enough for a slow model. Each test says how far it may go each way.
+pub data ShortStep<reach> { x: Within<reach>, y: Within<reach> } where x != 0 or y != 0
+
+pub fn ShortStep.screen(self) -> Screen { Screen { x: @x, y: @y } }
+
+pub fn set_of(steps: [(Int, Int)]) -> List<Screen> { steps.map(((x, y)) => Screen { x, y }) }
+
+pub fn sum_of(pairs: [(Int, Int)]) -> List<Weight> {
+  pairs.map(((along, across)) => Weight { along, across })
+}
+
+pub fn limit_of(limit: Millimeters, order: Order) -> Test { Test { dpi: handy_dpi, limit, order } }
+
+pub fn pixels_in_mm(pixels: Int) -> Millimeters { Millimeters.units(100 * pixels) }
+
+// This rounds down to a micrometer.
+pub fn period_in_mm(beat: Beat) -> Millimeters {
+  Millimeters.units((100.0 * beat.period()).to_int() else panic("a period is finite"))
+}
 
 // Returns each row's tones, as fractions.
 pub fn tones_of(separation: Separation) -> List<Text> {
@@ -22,8 +52,7 @@ pub fn drawing(width: Int, height: Int, is_black: fn(Int, Int) -> Bool) -> Text 
   text
 }
 
-// At 254 dpi, a pixel is a tenth of a millimeter.
 pub fn ink_of(pixels: F64, angle: F64) -> Ink {
-  ink = inks.parse("a:{pixels}e-1mm:{angle}", 254) catch _ { panic("the ink is in range") }
+  ink = inks.parse("a:{pixels}e-1mm:{angle}", handy_dpi) catch _ { panic("the ink is in range") }
   Ink { ..ink, spacing: pixels }
 }

@@ -1,4 +1,4 @@
-import ./helpers { ink_of }
+import ./helpers { ink_of, limit_of, period_in_mm, pixels_in_mm }
 import ./sums
 
 type Tenths = Int where 60 <= it <= 140
@@ -45,7 +45,7 @@ fn found(choices: [Choices], rule: Test, count: Count) -> List<(Int, List<(Int, 
 test "trying every set finds the same best ones" (wishes: Wishes, limit: Pixels, count: Few) {
   set_time_limit(120s)
   choices = wishes.map(wish => choices_for(F64(wish.tenths) / 10.0, F64(wish.angle), 4))
-  rule = Test { dpi: 254, limit: beats.Millimeters.units(100 * limit), order: each(2..=5) }
+  rule = limit_of(pixels_in_mm(limit), each(2..=5))
   expect found(choices, rule, count) == all_passing(choices, rule).first_items(count)
 }
 
@@ -63,7 +63,7 @@ test "so it does for wide dots, where only the sets that cancel exactly pass" {
     ((spacing, angle)) => choices_for(spacing, angle, 8)
   )
   choices.insert(each(0..=3), choices_for(72.0, 0.0, 3))
-  rule = Test { dpi: 254, limit: 36, order: 3 }
+  rule = limit_of(36, 3)
   passing = all_passing(choices, rule)
   expect 2 < passing.size < 30
   expect found(choices, rule, 2) == passing[..2]
@@ -72,12 +72,10 @@ test "so it does for wide dots, where only the sets that cancel exactly pass" {
 
 // Returns the tightest limit that half of the sets pass, so that there are close calls both ways.
 fn middling_limit(choices: [Choices], order: sums.Order) -> Test {
-  any_limit = Test { dpi: 254, limit: 1, order }
-  periods = all_sets(choices)
-    .map(set => beats.survey(set.map(grid => grid.screen), any_limit).near[0].period())
-    .sorted_by(period => period)
-  micrometers = (100.0 * periods[periods.size / 2]).to_int() else panic("a period is finite")
-  Test { ..any_limit, limit: beats.Millimeters.units(micrometers + 1) }
+  slowest = all_sets(choices)
+    .map(set => beats.survey(set.map(grid => grid.screen), limit_of(1, order)).near[0])
+    .sorted_by(beat => beat.period())
+  limit_of(period_in_mm(slowest[slowest.size / 2]) + 0.001, order)
 }
 
 fn check_against_every_set(choices: [Choices], order: sums.Order) {
@@ -105,15 +103,13 @@ test "a near cancellation that the sieve can't see is still refused" {
     steps.map(x => Choices(List.filled(copies, Grid { screen: Screen { x, y: 0 }, drift: 0 })))
 
   // The pairs beat at 2.25e8 pixels, and all three at 1.69e12. This limit is 1e11.
-  expect best_sets(choices, Test { dpi: 254, limit: 10_000_000_000, order: 3 }, 1, 1h).best.size
-    == 1
-  expect best_sets(choices, Test { dpi: 254, limit: 10_000_000_000, order: 4 }, 1, 1h).best
-    .is_empty()
+  expect best_sets(choices, limit_of(10_000_000_000, 3), 1, 1h).best.size == 1
+  expect best_sets(choices, limit_of(10_000_000_000, 4), 1, 1h).best.is_empty()
 }
 
 test "a search that runs out of time says so, and keeps what it had found" {
   choices = [0.0, 45.0].map(angle => choices_for(10.0, angle, 3))
-  rule = Test { dpi: 254, limit: 99, order: 2 }
+  rule = limit_of(99, 2)
   whole = best_sets(choices, rule, 5, 1s)
   expect whole.best.size == 5 and not whole.is_cut_short
 

@@ -1,12 +1,7 @@
-type Short = Int where -14 <= it <= 14
-data ShortStep { x: Short, y: Short } where x != 0 or y != 0
-type Steps = List<ShortStep> where 2 <= it.size <= 4
-type Pixels = Int where 1 <= it <= 200
+import ./helpers { ShortStep, limit_of, period_in_mm, pixels_in_mm }
 
-// At 254 dpi, a pixel is 100 micrometers.
-fn limit_of(micrometers: Int, order: Order) -> Test {
-  Test { dpi: 254, limit: beats.Millimeters.units(micrometers), order }
-}
+type Steps = List<ShortStep<14>> where 2 <= it.size <= 4
+type Pixels = Int where 1 <= it <= 200
 
 // As in the search, a screen goes through each sieve that's made before it's chosen.
 fn is_ruled_out(set: [Screen], rule: Test) -> Bool {
@@ -21,41 +16,41 @@ fn is_ruled_out(set: [Screen], rule: Test) -> Bool {
 
 test "a beat at the limit, and a sum near zero, are left to the exact test" {
   pair = [Screen { x: 10, y: 0 }, Screen { x: 11, y: 0 }]
-  expect is_ruled_out(pair, limit_of(10_999, 2)) and not is_ruled_out(pair, limit_of(11_000, 2))
+  expect is_ruled_out(pair, limit_of(10.999, 2)) and not is_ruled_out(pair, limit_of(11, 2))
 
   exact = [Screen { x: 12, y: 4 }, Screen { x: 4, y: 12 }, Screen { x: 10, y: 10 }]
-  expect not is_ruled_out(exact, limit_of(5000, 3))
+  expect not is_ruled_out(exact, limit_of(5, 3))
 }
 
 test "the first and last screens may be the only ones that beat" {
   set = [Screen { x: 0, y: 3 }, Screen { x: 1, y: 0 }, Screen { x: 0, y: 2 }]
-  expect is_ruled_out(set, limit_of(201, 2))
+  expect is_ruled_out(set, limit_of(0.201, 2))
 }
 
 // The extra micrometer keeps the limit clear of periods that are a whole number of pixels.
 test "away from the limit, it agrees with the exact test" (steps: Steps, limit: Pixels) {
-  set = steps.map(step => Screen { x: step.x, y: step.y })
-  rule = limit_of(100 * limit + 1, each(2..=4))
+  set = steps.map(step => step.screen())
+  rule = limit_of(pixels_in_mm(limit) + 0.001, each(2..=4))
   expect is_ruled_out(set, rule) == (beats.approve(set, rule) is none)
 }
 
 // The tightest limit that a set passes is where a sieve that's too eager, or too lax, shows first.
 fn check_at_slowest_beat(set: [Screen], order: Order) {
-  slowest = beats.survey(set, limit_of(1, order)).near.first() else {
-    expect not is_ruled_out(set, limit_of(1, order))  // Every sum cancels, so any limit is met.
+  slowest = beats.survey(set, limit_of(0.001, order)).near.first() else {
+    expect not is_ruled_out(set, limit_of(0.001, order))  // Every sum cancels, so any limit is met.
     return
   }
 
-  micrometers = (100.0 * slowest.period()).to_int() else panic("a period is finite")
-  expect not is_ruled_out(set, limit_of(micrometers + 1, order))
-  expect is_ruled_out(set, limit_of(micrometers - 1, order))
+  period = period_in_mm(slowest)
+  expect not is_ruled_out(set, limit_of(period + 0.001, order))
+  expect is_ruled_out(set, limit_of(period - 0.001, order))
 }
 
 test "at every order, it keeps a pair that just passes and drops one that just fails" (
-  a: ShortStep,
-  b: ShortStep,
+  a: ShortStep<14>,
+  b: ShortStep<14>,
 ) {
-  set = [Screen { x: a.x, y: a.y }, Screen { x: b.x, y: b.y }]
+  set = [a.screen(), b.screen()]
   check_at_slowest_beat(set, each(2..=sums.max_order))
 }
 
@@ -65,7 +60,7 @@ test "so it does when the slowest beat takes the whole order" {
   // Here b's frequency is nearly `order - 1` times a's.
   a = Screen { x: 20 * (order - 1) + 1, y: 1 }
   b = Screen { x: 20, y: 0 }
-  slowest = beats.survey([a, b], limit_of(1, order)).near[0]
+  slowest = beats.survey([a, b], limit_of(0.001, order)).near[0]
   expect sums.order_of(slowest.weights) == order
   check_at_slowest_beat([a, b], order)
   check_at_slowest_beat([b, a], order)
@@ -90,9 +85,9 @@ fn is_blocked(screen: Screen, chosen: [Screen], center: Screen, rule: Test) -> B
 
 test "no screen inside a blocked radius passes the exact test" (steps: Steps, limit: Pixels) {
   set_time_limit(120s)
-  set = steps.map(step => Screen { x: step.x, y: step.y })
+  set = steps.map(step => step.screen())
   (center, chosen) = (set[0], set[1..])
-  rule = limit_of(100 * limit, each(2..=4))
+  rule = limit_of(pixels_in_mm(limit), each(2..=4))
   for x in center.x - 2..=center.x + 2 {
     for y in center.y - 2..=center.y + 2 {
       if (x != 0 or y != 0) and is_blocked(Screen { x, y }, chosen, center, rule) {
@@ -107,8 +102,8 @@ test "a blocked radius ends just where the bands are at the limit" {
   (order, center_x, edge_x) = each((3, 15, 15), (4, 29, 30))
   chosen = [Screen { x: 20, y: 0 }, Screen { x: 50, y: 0 }]
   (center, edge) = (Screen { x: center_x, y: 0 }, Screen { x: edge_x, y: 0 })
-  expect is_blocked(edge, chosen, center, limit_of(29_999, order))
-  expect not is_blocked(edge, chosen, center, limit_of(30_000, order))
+  expect is_blocked(edge, chosen, center, limit_of(29.999, order))
+  expect not is_blocked(edge, chosen, center, limit_of(30, order))
 }
 
 test "a screen that cancels exactly isn't blocked along with its neighbors" {
@@ -116,7 +111,7 @@ test "a screen that cancels exactly isn't blocked along with its neighbors" {
   chosen = [Screen { x: 68 * scale, y: 17 * scale }, Screen { x: 21 * scale, y: 69 * scale }]
   exact = Screen { x: 51 * scale, y: 51 * scale }
   center = Screen { x: exact.x + 1, y: exact.y }
-  rule = limit_of(36_000 * scale, 3)
+  rule = limit_of(pixels_in_mm(360 * scale), 3)
   expect is_ruled_out(chosen + [center], rule) and not is_blocked(exact, chosen, center, rule)
 
   nudged = [chosen[0], Screen { x: chosen[1].x + 1, y: chosen[1].y }]
@@ -125,7 +120,7 @@ test "a screen that cancels exactly isn't blocked along with its neighbors" {
 
 test "nor is one that cancels against the printer's pixels" {
   chosen = [Screen { x: 1, y: 0 }, Screen { x: 0, y: 1 }]
-  rule = limit_of(1, 3)
+  rule = limit_of(0.001, 3)
   expect beats.approve(chosen + [chosen[0]], rule) is not none
   expect not is_blocked(chosen[0], chosen, Screen { x: 2, y: 0 }, rule)
 }

@@ -1,6 +1,4 @@
-fn sum_of(pairs: [(Int, Int)]) -> List<Weight> {
-  pairs.map(((along, across)) => Weight { along, across })
-}
+import ./helpers { sum_of }
 
 test "two inks have four sums of order 2" {
   expect tested(2, 2).filter(weights => is_first_turn(weights)) == [
