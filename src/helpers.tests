@@ -1,7 +1,9 @@
 // What the tests of several modules share.
 
-import ./beats { Beat, Millimeters, Test }
+import ./beats { Beat, Dpi, Millimeters, Test }
+import ./grids { Tolerance }
 import ./inks { Ink }
+import ./plans { Request }
 import ./screens { Screen }
 import ./separations { Separation }
 import ./sums { Order, Weight }
@@ -55,4 +57,21 @@ pub fn drawing(width: Int, height: Int, is_black: fn(Int, Int) -> Bool) -> Text 
 pub fn ink_of(pixels: F64, angle: F64) -> Ink {
   ink = inks.parse("a:{pixels}e-1mm:{angle}", handy_dpi) catch _ { panic("the ink is in range") }
   Ink { ..ink, spacing: pixels }
+}
+
+pub fn inks_of(words: [Str], dpi: Dpi = handy_dpi) -> List<Ink> {
+  words.map(word => inks.parse(word, dpi))
+}
+
+pub fn request_for(
+  wanted: [Ink],
+  test: Test,
+  percent: F64 = 10.0,
+  degrees: F64 = 5.0,
+  set_count: Int = 1,
+  grid_count: Int = 9,
+  search_time: Duration = 1m,
+) -> Request {
+  tolerance = Tolerance { percent, degrees }
+  Request { inks: wanted, test, tolerance, set_count, grid_count, search_time }
 }

@@ -1,18 +1,14 @@
-fn request_for(words: [Str], limit: Millimeters) -> Request {
-  Request {
-    inks: words.map(word => inks.parse(word, 600)),
-    test: Test { dpi: 600, limit, order: 3 },
-    tolerance: Tolerance { percent: 10.0, degrees: 5.0 },
-    set_count: 3,
-    grid_count: 100,
-    search_time: 1m,
-  }
+import ./helpers { inks_of, request_for }
+
+fn usual_request(words: [Str]) -> Request {
+  rule = Test { dpi: 600, limit: 3, order: 3 }
+  request_for(inks_of(words, 600), rule, set_count: 3, grid_count: 100)
 }
 
 const process: [Str; 3] = ["cyan:45lpi:15", "magenta:45lpi:75", "black:45lpi:45"]
 
 test "the nearest grids are rejected when they band, and others are recommended" {
-  plan = make(request_for(process, 3))
+  plan = make(usual_request(process))
   nearest = plan.rejected else panic("the nearest grids have bands 48 mm apart")
   expect nearest == [Screen { x: 13, y: 3 }, Screen { x: 3, y: 13 }, Screen { x: 9, y: 9 }]
   expect plan.recommended.size == 3
@@ -20,14 +16,14 @@ test "the nearest grids are rejected when they band, and others are recommended"
 }
 
 test "the nearest grids come first when they pass" {
-  plan = make(request_for(["a:50lpi:0", "b:50lpi:37"], 3))
+  plan = make(usual_request(["a:50lpi:0", "b:50lpi:37"]))
   expect plan.rejected is none
   expect plan.recommended[0].approved.set == [Screen { x: 12, y: 0 }, Screen { x: 10, y: 7 }]
 }
 
 test "a plan knows whether any grid was left out" {
-  expect not make(request_for(process, 3)).has_untried_grids
-  expect make(Request { ..request_for(process, 3), grid_count: 2 }).has_untried_grids
+  expect not make(usual_request(process)).has_untried_grids
+  expect make(Request { ..usual_request(process), grid_count: 2 }).has_untried_grids
 }
 
 test "one ink with more grids than were tried is enough, wherever it comes" {
@@ -35,12 +31,12 @@ test "one ink with more grids than were tried is enough, wherever it comes" {
   var words: List<Str> = ["a:60lpi:0", "b:60lpi:90"]
   words.insert(each(0..=2), "c:45lpi:15")
   grid_count = each(3, 5, 6)
-  expect make(Request { ..request_for(words, 3), grid_count }).has_untried_grids == (grid_count < 6)
+  expect make(Request { ..usual_request(words), grid_count }).has_untried_grids == (grid_count < 6)
 }
 
 test "a refusal names the ink" {
-  expect make(request_for(["a:45lpi:0", "a:45lpi:30"], 3)) fails :repeated_name("a")
-  expect make(request_for(["a:45lpi:0", "b:300lpi:15"], 3)) fails :no_grid("b", false)
+  expect make(usual_request(["a:45lpi:0", "a:45lpi:30"])) fails :repeated_name("a")
+  expect make(usual_request(["a:45lpi:0", "b:300lpi:15"])) fails :no_grid("b", false)
 }
 
 fn Request.keeping(self, steps: [Screen?]) -> Request {
@@ -52,7 +48,7 @@ fn has_steps(set: [Screen], steps: [Screen?]) -> Bool {
 }
 
 test "keeping steps leaves just the sets that have them, ranked as before" {
-  request = Request { ..request_for(process, 3), set_count: 999 }
+  request = Request { ..usual_request(process), set_count: 999 }
   all = make(request).recommended
   for at in 0..all.size by 20 {
     for mask in 0..8 {
@@ -70,19 +66,19 @@ test "keeping steps leaves just the sets that have them, ranked as before" {
 
 test "a kept step stands in for its ink's nearest grid in the rejected set" {
   kept = Screen { x: 14, y: 3 }
-  expect make(request_for(process, 3).keeping([kept, none, none])).rejected
+  expect make(usual_request(process).keeping([kept, none, none])).rejected
     == [kept, Screen { x: 3, y: 13 }, Screen { x: 9, y: 9 }]
 }
 
 test "only inks that aren't kept can have untried grids" {
   // At 60 lpi an ink has three grids, and at 45 lpi and 15° it has six.
-  request = Request { ..request_for(["a:60lpi:0", "b:45lpi:15"], 3), grid_count: 3 }
+  request = Request { ..usual_request(["a:60lpi:0", "b:45lpi:15"]), grid_count: 3 }
   expect make(request.keeping([Screen { x: 10, y: 0 }, none])).has_untried_grids
   expect not make(request.keeping([none, Screen { x: 14, y: 4 }])).has_untried_grids
 }
 
 test "keeping a whole recommended set gives just that set, even with one grid and no time" {
-  request = Request { ..request_for(process, 3), set_count: 999 }
+  request = Request { ..usual_request(process), set_count: 999 }
   hurried = Request { ..request, grid_count: 1, search_time: 0s }
   for ranked in make(request).recommended {
     plan = make(hurried.keeping(ranked.approved.set.map(screen => some(screen))))
@@ -93,12 +89,12 @@ test "keeping a whole recommended set gives just that set, even with one grid an
 
 test "a whole kept set with coarse bands is only rejected" {
   set: List<Screen> = [Screen { x: 13, y: 3 }, Screen { x: 3, y: 13 }, Screen { x: 9, y: 9 }]
-  plan = make(request_for(process, 3).keeping(set.map(screen => some(screen))))
+  plan = make(usual_request(process).keeping(set.map(screen => some(screen))))
   expect plan.recommended.is_empty() and plan.rejected == set
 }
 
-expect default_limit(request_for(["a:0.5mm:0", "b:0.8mm:30"], 3).inks) == 4
-expect default_limit(request_for(["a:0.8mm:0", "b:0.5mm:30"], 3).inks) == 4
+expect default_limit(inks_of(["a:0.5mm:0", "b:0.8mm:30"], 600)) == 4
+expect default_limit(inks_of(["a:0.8mm:0", "b:0.5mm:30"], 600)) == 4
 expect default_limit([inks.parse("a:500000lpi:0", 1_000_000)]) == 0.001
 
 type Amount = Int where 1 <= it <= 99_999
@@ -136,6 +132,6 @@ test "it goes by the spacing as it's written" {
     ("39.99999999999999999999999999lpi", 3176),
   )
 
-  wanted = request_for(["a:40lpi:0", "b:{spacing}:0", "c:40lpi:0"], 3).inks
+  wanted = inks_of(["a:40lpi:0", "b:{spacing}:0", "c:40lpi:0"], 600)
   expect default_limit(wanted).units == micrometers
 }

@@ -1,14 +1,7 @@
-// At 254 dpi, a pixel is a tenth of a millimeter.
-fn report_on(words: [Str], limit: beats.Millimeters, order: sums.Order) -> Text {
-  request = Request {
-    inks: words.map(word => inks.parse(word, 254)),
-    test: beats.Test { dpi: 254, limit, order },
-    tolerance: grids.Tolerance { percent: 3.0, degrees: 2.0 },
-    set_count: 1,
-    grid_count: 9,
-    search_time: 1m,
-  }
+import ./helpers { inks_of, limit_of, request_for }
 
+fn report_on(words: [Str], limit: beats.Millimeters, order: sums.Order) -> Text {
+  request = request_for(inks_of(words), limit_of(limit, order), percent: 3.0, degrees: 2.0)
   write(plans.make(request), 2)
 }
 
@@ -62,15 +55,8 @@ test "sums that cancel exactly have a list of their own" {
 }
 
 test "a set may have no beats at all" {
-  plan = plans.make(Request {
-    inks: ["a:0.2mm:45", "b:0.2mm:45"].map(word => inks.parse(word, 254)),
-    test: beats.Test { dpi: 254, limit: 0.1, order: 2 },
-    tolerance: grids.Tolerance { percent: 30.0, degrees: 0.0 },
-    set_count: 1,
-    grid_count: 9,
-    search_time: 1m,
-  })
-
+  wanted = inks_of(["a:0.2mm:45", "b:0.2mm:45"])
+  plan = plans.make(request_for(wanted, limit_of(0.1, 2), percent: 30.0, degrees: 0.0))
   expect write(plan, 2).contains("the slowest 0 of 0 beats, 0 over the limit\n  Cancel exactly: no")
 }
 
@@ -96,15 +82,8 @@ fn Wish.ink(self, at: Int) -> Ink {
 
 // With so few grids and no time, most of these reports would have both notices.
 fn hurried_report(wanted: [Ink], limit: Limit) -> Text {
-  request = Request {
-    inks: wanted,
-    test: beats.Test { dpi: 254, limit: beats.Millimeters.units(1000 * limit), order: 3 },
-    tolerance: grids.Tolerance { percent: 15.0, degrees: 10.0 },
-    set_count: 1,
-    grid_count: 2,
-    search_time: 0s,
-  }
-
+  rule = limit_of(beats.Millimeters.units(1000 * limit), 3)
+  request = request_for(wanted, rule, percent: 15.0, degrees: 10.0, grid_count: 2, search_time: 0s)
   write(plans.make(request), 1)
 }
 

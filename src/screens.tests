@@ -1,22 +1,15 @@
-fn picture(screen: Screen, width: Int, height: Int) -> List<Text> {
-  var rows = List<Text>()
-  for y in reverse 0..height {
-    var row = ""
-    for x in 0..width {
-      row.push(if screen.is_inked(x, y) { '#' } else { '.' })
-    }
+import ./helpers { drawing }
 
-    rows.push(row)
-  }
-
-  rows
+// Draws the screen with its (0, 0) at the bottom left.
+fn tint_of(screen: Screen, width: Int, height: Int) -> Text {
+  drawing(width, height, (column, row) => screen.is_inked(column, height - 1 - row))
 }
 
 expect Screen { x: 3, y: -4 }.area() == 25
 expect Screen { x: 3, y: -4 }.spacing() == 5.0
 
 test "a screen of 4 right and 1 up has dots that climb to the right" {
-  expect picture(Screen { x: 4, y: 1 }, 10, 4).join("\n") == """
+  expect tint_of(Screen { x: 4, y: 1 }, 10, 4) == """
     #......###
     ...###.###
     ##.###.###
@@ -30,12 +23,12 @@ test "the pattern repeats at each step" (screen: Screen, x: i32, y: i32) {
 }
 
 test "the tint is about 40%" {
-  inked = picture(Screen { x: 100, y: 0 }, 100, 100).sum(row => row.count("#"))
+  inked = tint_of(Screen { x: 100, y: 0 }, 100, 100).count("#")
   expect 3900 <= inked <= 4000
 }
 
 test "a pixel that's exactly on a dot's rim gets ink" {
-  expect picture(Screen { x: 4, y: 0 }, 4, 4) == ["##.#", "....", "##.#", "##.#"]
+  expect tint_of(Screen { x: 4, y: 0 }, 4, 4) == "##.#\n....\n##.#\n##.#"
 }
 
 test "the widest screen has paper between its dots" {

@@ -1,18 +1,11 @@
 import ./beats
-import ./grids
+import ./helpers { drawing, inks_of, limit_of, request_for }
 
 const white = colors.rgb(255, 255, 255)
 
-// At 254 dpi, a pixel is a tenth of a millimeter.
 fn plan_for(words: [Str], limit: beats.Millimeters, set_count: Int) -> Plan {
-  plans.make(plans.Request {
-    inks: words.map(word => inks.parse(word, 254)),
-    test: beats.Test { dpi: 254, limit, order: 2 },
-    tolerance: grids.Tolerance { percent: 20.0, degrees: 12.0 },
-    set_count,
-    grid_count: 9,
-    search_time: 1m,
-  })
+  rule = limit_of(limit, 2)
+  plans.make(request_for(inks_of(words), rule, percent: 20.0, degrees: 12.0, set_count: set_count))
 }
 
 test "the overlap repeats at the common cell, with angles that turn counterclockwise" {
@@ -85,36 +78,28 @@ test "each panel has its own set in its square, and each ink alone in its own sw
   }
 }
 
-// Returns the lettering whose top left is at (left, top), in a picture whose unit is two pixels.
-fn lettering(picture: Picture, left: Int, top: Int) -> Text {
-  List
-    .filled_by(5, row => {
-      List
-        .filled_by(31, column => {
-          if picture.color_at(left + 2 * column, top + 2 * row) == white { "." } else { "#" }
-        })
-        .join("")
-    })
-    .join("\n")
+// Reads the label whose top left is at (left, top), in a picture whose unit is two pixels.
+fn label_at(picture: Picture, left: Int, top: Int) -> Text {
+  drawing(31, 5, (column, row) => picture.color_at(left + 2 * column, top + 2 * row) != white)
 }
 
 test "each panel's own label is drawn above it" {
   picture = draw(plan_for(one_channel_each, 2, 2))
-  expect lettering(picture, 8, 8) == """
+  expect label_at(picture, 8, 8) == """
     .##.###.###......#.............
     #...#....#......##.............
     .#..##...#.......#.............
     ..#.#....#.......#.............
     ##..###..#......###............
     """
-  expect lettering(picture, 216, 8) == """
+  expect label_at(picture, 216, 8) == """
     .##.###.###.....###............
     #...#....#........#............
     .#..##...#......###............
     ..#.#....#......#..............
     ##..###..#......###............
     """
-  expect lettering(picture, 8, 258) == """
+  expect label_at(picture, 8, 258) == """
     ##..###...#.###..##.###.###.##.
     #.#.#.....#.#...#....#..#...#.#
     ##..##....#.##..#....#..##..#.#
@@ -133,7 +118,7 @@ test "process inks have their own colors, and spare ones are used again after si
   words = [
     "cyan:1mm:0", "MAGENTA:1mm:0", "yellow:1mm:0", "d:1mm:0", "e:1mm:0", "f:1mm:0", "g:1mm:0",
   ]
-  expect colors_of(words.map(word => inks.parse(word, 254)))
+  expect colors_of(inks_of(words))
     == [colors.rgb(0, 174, 239), colors.rgb(236, 0, 140), colors.rgb(255, 230, 0)]
       + spare_colors[3..]
       + [spare_colors[0]]
@@ -141,7 +126,7 @@ test "process inks have their own colors, and spare ones are used again after si
 
 test "an ink's color is the given one, or its name's, or a spare one that shows on white" {
   words = ["teal:1mm:0:red", "Teal:1mm:0", "shadow:1mm:0", "white:1mm:0"]
-  expect colors_of(words.map(word => inks.parse(word, 254)))
+  expect colors_of(inks_of(words))
     == [colors.rgb(255, 0, 0), colors.rgb(0, 128, 128), spare_colors[2], spare_colors[3]]
 }
 
