@@ -27,7 +27,7 @@ test "a grid that's exactly at the tolerance is kept" {
   expect steps(10.0, 90.0, Tolerance { percent: 0.0, degrees: 0.0 }) == [(0, 10)]
 }
 
-test "a grid that's a ten-millionth past the tolerance isn't" {
+test "a grid that's a ten-millionth past the tolerance is left out" {
   expect steps(10.0, 0.0, Tolerance { percent: 9.999_999_9, degrees: 5.0 }) == [(10, 0)]
 
   exactly_five = Tolerance { percent: 0.0, degrees: 5.0 }
@@ -102,7 +102,7 @@ test "a kept ink has just its own grid, with the usual drift, however few are as
   }
 }
 
-test "a kept step has to be within the tolerance too" {
+test "a kept step has to be within the tolerance" {
   (x, y, count) = each((11, 0, 1), (12, 0, 0), (10, 1, 0), (0, 10, 0), (-15_000, 15_000, 0))
   ink = Ink { ..ink_of(10.0, 0.0), kept: Screen { x, y } }
   expect candidates(ink, usual, 99).grids.size == count

@@ -4,7 +4,7 @@ test "an ink has its name, spacing and angle" {
   expect ink.micrometers.count == ink.micrometers.per.mul_int(508)
 }
 
-test "it may have a color too" {
+test "an ink may have a color" {
   ink = parse("burnt ochre:25.4mm:-22.5:#cc7722", 300)
   expect ink == Ink {
     name: "burnt ochre",
@@ -64,7 +64,8 @@ test "the range of spacings ends at exactly 2 and 10,000 pixels, in lpi" (dpi: P
   check_edge(digits, 4, "lpi", dpi, pixels)
 }
 
-test "so it does in mm, on the printers whose pixels can be written exactly" {
+test "the range of spacings ends at exactly 2 and 10,000 pixels, in mm" {
+  // These are printers whose pixels can be written exactly in mm.
   dpi = 2.pow(each(0..=6)) * 5.pow(each(0..=6)) * each(1, 127)
   pixels = each(2, 10_000)
   check_edge(pixels * 254_000_000 / dpi, 7, "mm", dpi, F64(pixels))

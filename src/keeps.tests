@@ -2,7 +2,7 @@ expect parse("red, burnt:10,-3") == Keep { name: "red, burnt", screen: Screen { 
 expect parse("a:-15000,15000").screen == Screen { x: -15_000, y: 15_000 }
 expect parse("a:-0,+07").screen == Screen { x: 0, y: 7 }
 
-test "it takes an ink and a step" { expect parse(each("", "teal", "10,3")) fails :bad_form }
+test "a --keep needs an ink and a step" { expect parse(each("", "teal", "10,3")) fails :bad_form }
 
 test "a step is two whole numbers and a comma, with nothing else" {
   step = each(

@@ -31,7 +31,7 @@ test "one file is found under any spelling" {
   )
 }
 
-test "so is a file that has yet to be made" {
+test "a file that has yet to be made is found under any spelling" {
   make_files()
   expect are_same("new/b", each("new/./b", "new/../new/b", "/here/new/b", "to_new/b", "to_b"))
 }

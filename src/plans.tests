@@ -26,7 +26,7 @@ test "a plan knows whether any grid was left out" {
   expect make(Request { ..usual_request(process), grid_count: 2 }).has_untried_grids
 }
 
-test "one ink with more grids than were tried is enough, wherever it comes" {
+test "a plan has untried grids if any one ink has, wherever it comes" {
   // At 60 lpi an ink has three grids, and at 45 lpi and 15° it has six.
   var words: List<Str> = ["a:60lpi:0", "b:60lpi:90"]
   words.insert(each(0..=2), "c:45lpi:15")
@@ -122,7 +122,7 @@ test "the default limit is the least that holds five of each spacing" (spacings:
   expect not spacings.all(spacing => spacing.fits_five_times_in(limit.units - 1))
 }
 
-test "it goes by the spacing as it's written" {
+test "the default limit goes by the spacing as it's written" {
   (spacing, micrometers) = each(
     ("30lpi", 4234),
     ("40lpi", 3175),

@@ -49,7 +49,7 @@ test "trying every set finds the same best ones" (wishes: Wishes, limit: Pixels,
   expect found(choices, rule, count) == all_passing(choices, rule).first_items(count)
 }
 
-test "so it does for the four process angles, where most sets fail" {
+test "the search agrees with trying every set for the four process angles, where most fail" {
   choices = [15.0, 75.0, 0.0, 45.0].map(angle => choices_for(13.3, angle, 6))
   rule = Test { dpi: 600, limit: 3, order: 3 }
   passing = all_passing(choices, rule)
@@ -58,7 +58,7 @@ test "so it does for the four process angles, where most sets fail" {
   expect found(choices, rule, 9999) == passing
 }
 
-test "so it does for wide dots, where only the sets that cancel exactly pass" {
+test "the search agrees with trying every set for wide dots, where only exact cancellations pass" {
   var choices = [(70.5, 14.5), (72.0, 73.7), (72.6, 45.0)].map(
     ((spacing, angle)) => choices_for(spacing, angle, 8)
   )
@@ -86,12 +86,12 @@ fn check_against_every_set(choices: [Choices], order: sums.Order) {
   expect found(choices, rule, 9999) == passing
 }
 
-test "so it does for two inks at every order" {
+test "the search agrees with trying every set for two inks at every order" {
   choices = [choices_for(13.3, 15.0, 4), choices_for(11.0, 50.0, 3)]
   check_against_every_set(choices, each(2..=sums.max_order))
 }
 
-test "so it does for three inks at every order" {
+test "the search agrees with trying every set for three inks at every order" {
   choices = [choices_for(13.3, 15.0, 3), choices_for(13.3, 75.0, 2), choices_for(12.0, 40.0, 2)]
   check_against_every_set(choices, each(2..=sums.max_order))
 }

@@ -28,7 +28,7 @@ test "the first and last screens may be the only ones that beat" {
 }
 
 // The extra micrometer keeps the limit clear of periods that are a whole number of pixels.
-test "away from the limit, it agrees with the exact test" (steps: Steps, limit: Pixels) {
+test "away from the limit, the sieve agrees with the exact test" (steps: Steps, limit: Pixels) {
   set = steps.map(step => step.screen())
   rule = limit_of(pixels_in_mm(limit) + 0.001, each(2..=4))
   expect is_ruled_out(set, rule) == (beats.approve(set, rule) is none)
@@ -46,7 +46,7 @@ fn check_at_slowest_beat(set: [Screen], order: Order) {
   expect is_ruled_out(set, limit_of(period - 0.001, order))
 }
 
-test "at every order, it keeps a pair that just passes and drops one that just fails" (
+test "at every order, the sieve keeps a pair that just passes and drops one that just fails" (
   a: ShortStep<14>,
   b: ShortStep<14>,
 ) {
@@ -54,7 +54,7 @@ test "at every order, it keeps a pair that just passes and drops one that just f
   check_at_slowest_beat(set, each(2..=sums.max_order))
 }
 
-test "so it does when the slowest beat takes the whole order" {
+test "the sieve judges a close call whose beat takes the whole order" {
   order = each(3..=sums.max_order)
 
   // Here b's frequency is nearly `order - 1` times a's.
@@ -66,12 +66,12 @@ test "so it does when the slowest beat takes the whole order" {
   check_at_slowest_beat([b, a], order)
 }
 
-test "so it does for three inks" {
+test "the sieve judges a close call among three inks, at every order" {
   set = [Screen { x: 13, y: 4 }, Screen { x: 3, y: 14 }, Screen { x: 9, y: 10 }]
   check_at_slowest_beat(set, each(2..=sums.max_order))
 }
 
-test "so it does when the slowest beat is against the printer's pixels" {
+test "the sieve judges a close call whose beat is against the printer's pixels" {
   check_at_slowest_beat([Screen { x: 4, y: 1 }, Screen { x: 1, y: 4 }], 4)
   check_at_slowest_beat([Screen { x: 2, y: 1 }, Screen { x: 2, y: 2 }, Screen { x: 3, y: 0 }], 3)
   check_at_slowest_beat([Screen { x: 1, y: 1 }, Screen { x: 1, y: 1 }], 2)
@@ -118,7 +118,7 @@ test "a screen that cancels exactly isn't blocked along with its neighbors" {
   expect is_blocked(exact, nudged, center, rule)
 }
 
-test "nor is one that cancels against the printer's pixels" {
+test "a screen that cancels against the printer's pixels isn't blocked" {
   chosen = [Screen { x: 1, y: 0 }, Screen { x: 0, y: 1 }]
   rule = limit_of(0.001, 3)
   expect beats.approve(chosen + [chosen[0]], rule) is not none

@@ -76,7 +76,7 @@ test "if kept screens band with each other, the advice is about them" with scena
   })
 }
 
-test "kept screens that band in a sum of four are blamed too, and get no films" with scenarios {
+test "kept screens that band in a sum of four are blamed, and get no films" with scenarios {
   with_tool(() => {
     write_file("t.pgm", "P2\n2 1\n2\n0 1\n")
     result = run_command(

@@ -76,7 +76,7 @@ test "a run that doesn't save all its films warns of no others" with scenarios {
   })
 }
 
-test "if the folder can't be listed, it warns of that instead" with scenarios {
+test "if the films' folder can't be listed, it says so and exits with 0" with scenarios {
   with_separations(() => {
     write_file("out/film-3.png", "old")
     scenarios.main_host().edit_disk(disk => {

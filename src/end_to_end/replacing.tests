@@ -63,7 +63,7 @@ test "whichever films' names are taken, the first is named and nothing is writte
   })
 }
 
-test "making the same films again needs --replace too" with scenarios {
+test "making the same films again needs --replace" with scenarios {
   with_separations(() => {
     first = run_command(both_films)
     expect first.exit_code == 0 and refusal_of(both_films).contains("--replace")
@@ -71,7 +71,7 @@ test "making the same films again needs --replace too" with scenarios {
   })
 }
 
-test "a film that another run saves in the meantime isn't replaced either" with scenarios {
+test "a film that another run saves in the meantime isn't replaced" with scenarios {
   operation = each(1..=150)
   with_separations(() => {
     (result, was_free) = sim.pause_at_file_operation(

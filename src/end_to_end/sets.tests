@@ -86,7 +86,7 @@ test "a count may be as large as an Int" with scenarios {
   })
 }
 
-test "bands that a sum makes against the printer's own pixels count too" with scenarios {
+test "bands that a sum makes against the printer's own pixels are tested" with scenarios {
   // The steps (2, 1), (2, 2) and (3, 0) add up to (59/60, -1/20) cycles a pixel. On whole pixels
   // that's the same wave as (-1/60, -1/20), whose bands are 19 pixels apart.
   with_tool(() => {
