@@ -1,11 +1,12 @@
 #!/usr/bin/env python3
-"""Checks the built program's films against the ticket's words, using none of its code."""
+"""Checks the built program's films against README.md and NOTES.md, using none of its code."""
 import os
 import random
 import re
 import shutil
 import struct
 import subprocess
+import tempfile
 import time
 import zlib
 from fractions import Fraction
@@ -142,13 +143,18 @@ def check_random_job(seed):
     assert all(path.read_bytes() == film for path, film in films.items()), seed
 
 
+def small_job():
+    """Writes a separation named gray, and returns the arguments that make its film."""
+    Path("gray").write_text("P2 1 1 2 1")
+    return "--dpi 300 a:30lpi:15 b:30lpi:45 --width 5 --separation a:gray".split()
+
+
 def check_clashes():
     """Links and odd names, on a real disk."""
-    Path("gray").write_text("P2 1 1 2 1")
+    job = small_job()
     os.mkdir("links")
     os.symlink("../gray", "links/film-1.png")
     os.symlink("later/film-1.png", "to_later")
-    job = "--dpi 300 a:30lpi:15 b:30lpi:45 --width 5 --separation a:gray".split()
     odd = os.fsdecode(b"odd\t\xff")
     for arguments in [
         ["--films", "links"],
@@ -166,7 +172,7 @@ def check_clashes():
 def check_taken_names():
     """A link takes a film's name too, wherever it leads."""
     Path("elsewhere").write_text("old")
-    job = "--dpi 300 a:30lpi:15 b:30lpi:45 --width 5 --separation a:gray --films taken".split()
+    job = small_job() + ["--films", "taken"]
     for target in "../elsewhere", "missing", "film-1.png":
         os.mkdir("taken")
         os.symlink(target, "taken/film-1.png")
@@ -189,9 +195,20 @@ def check_four_a3_films():
     assert seconds < 60
 
 
-for seed in range(60):
-    check_random_job(seed)
+def in_empty_folder(check, *arguments):
+    """Keeps one check from relying on files that another has left."""
+    top = os.getcwd()
+    with tempfile.TemporaryDirectory(dir=top) as folder:
+        os.chdir(folder)
+        try:
+            check(*arguments)
+        finally:
+            os.chdir(top)
 
-check_four_a3_films()
-check_clashes()
-check_taken_names()
+
+for seed in range(60):
+    in_empty_folder(check_random_job, seed)
+
+in_empty_folder(check_four_a3_films)
+in_empty_folder(check_clashes)
+in_empty_folder(check_taken_names)
