@@ -2,15 +2,10 @@
 // only for showing a beat.
 
 import big { Integer }
+import ./lengths { Dpi, Millimeters, micrometers_per_inch }
 import ./screens { Screen }
 import ./shifts { Shift }
 import ./sums { Order, Weight }
-
-pub type Dpi = Int where it >= 1, "has to be at least 1"
-pub type Millimeters = Decimal(3)
-
-pub const mm_per_inch = 25.4
-pub const micrometers_per_inch = 25_400
 
 // The user's test: no sum up to `order` may have bands more than `limit` apart when it's printed.
 pub data Test { dpi: Dpi, limit: Millimeters, order: Order } where limit > 0

@@ -1,11 +1,12 @@
 // The command line's options, and the request that they make.
 
 import cli
-import ./beats { Millimeters }
+import ./beats { Test }
 import ./failures { Failure }
 import ./grids
 import ./inks
 import ./keeps
+import ./lengths { Dpi, Millimeters }
 import ./plans { Request }
 import ./search
 import ./sums
@@ -16,7 +17,7 @@ import ./sums
 //   halftone --dpi 600 cyan:45lpi:15 black:45lpi:45 ochre:0.6mm:75:#cc7722
 pub data Options {
   inks: List<Text>,
-  dpi: beats.Dpi,  // the printer's resolution
+  dpi: Dpi,  // the printer's resolution
   limit: Length?,  // how far apart bands may be (default: 5 times the widest dot spacing)
   order: sums.Order = 3,  // how many frequencies a tested sum may have
   spacing_tolerance: grids.SpacingTolerance = 10.0,  // how much a spacing may change
@@ -95,7 +96,7 @@ pub fn request_of(options: Options) -> Request {
 
   Request {
     inks: wanted,
-    test: beats.Test {
+    test: Test {
       dpi: options.dpi,
       limit: options.limit else plans.default_limit(wanted),
       order: options.order,
@@ -110,7 +111,7 @@ pub fn request_of(options: Options) -> Request {
   }
 }
 
-spec fn are_read_from(wanted: [inks.Ink], words: [Text], dpi: beats.Dpi) -> Bool {
+spec fn are_read_from(wanted: [inks.Ink], words: [Text], dpi: Dpi) -> Bool {
   wanted.size == words.size and every at, word in words {
     inks.parse(word, dpi) returns ink
       and identical(inks.Ink { ..ink, kept: wanted[at].kept }, wanted[at])

@@ -8,7 +8,7 @@ test "the defaults are the ones that README.md gives" {
   }
 
   request = request_of(options)
-  expect request.test == beats.Test { dpi: 600, limit: 2.5, order: 3 }
+  expect request.test == Test { dpi: 600, limit: 2.5, order: 3 }
   expect request.tolerance == grids.Tolerance { percent: 10.0, degrees: 5.0 }
   expect (request.set_count, request.grid_count, options.beats) == (3, 2000, 3)
   expect request.search_time == 30s

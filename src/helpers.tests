@@ -1,8 +1,9 @@
 // What the tests of several modules share.
 
-import ./beats { Beat, Dpi, Millimeters, Test }
+import ./beats { Beat, Test }
 import ./grids { Tolerance }
 import ./inks { Ink }
+import ./lengths { Dpi, Millimeters }
 import ./plans { Request }
 import ./screens { Screen }
 import ./separations { Separation }

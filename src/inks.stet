@@ -3,7 +3,7 @@
 import big { Integer }
 import colors { Color }
 import decimal
-import ./beats { Dpi, micrometers_per_inch, mm_per_inch }
+import ./lengths { Dpi, micrometers_per_inch, mm_per_inch }
 import ./screens { Screen }
 
 pub type Degrees = F64 where -360.0 <= it <= 360.0

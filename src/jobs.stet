@@ -1,9 +1,9 @@
 // Reads the separations that the user wants films of, and checks that they belong together.
 
 import io
-import ./beats { Dpi, Millimeters }
 import ./inks { Ink }
 import ./layouts { Layout }
+import ./lengths { Dpi, Millimeters }
 import ./pgm
 import ./places
 import ./png_reader

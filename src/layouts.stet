@@ -1,7 +1,7 @@
 // Where the picture and the crosses go on a job's films. Columns run right and rows run down, from
 // a film's top left pixel.
 
-import ./beats { Dpi, Millimeters, micrometers_per_inch }
+import ./lengths { Dpi, Millimeters, micrometers_per_inch }
 import ./separations { Shape }
 import ./tones { is_rounded }
 

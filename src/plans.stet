@@ -1,8 +1,9 @@
 // Turns what the user asked for into the sets that the report and the proof image show.
 
-import ./beats { Millimeters, Test }
+import ./beats { Test }
 import ./grids { Tolerance }
 import ./inks { Ink }
+import ./lengths { Millimeters }
 import ./screens { Screen }
 import ./search { Choices, Ranked }
 import ./sums

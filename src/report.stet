@@ -1,10 +1,11 @@
 // Writes a plan as text.
 
 import unicode
-import ./beats { Beat, Dpi, Survey, mm_per_inch }
+import ./beats { Beat, Survey }
 import ./cells
 import ./grids
 import ./inks { Ink }
+import ./lengths { Dpi, mm_per_inch }
 import ./plans { Plan, Request }
 import ./screens { Screen }
 import ./search { Count }

@@ -1,6 +1,7 @@
 import ./helpers { inks_of, limit_of, request_for }
+import ./lengths { Millimeters }
 
-fn report_on(words: [Str], limit: beats.Millimeters, order: sums.Order) -> Text {
+fn report_on(words: [Str], limit: Millimeters, order: sums.Order) -> Text {
   request = request_for(inks_of(words), limit_of(limit, order), percent: 3.0, degrees: 2.0)
   write(plans.make(request), 2)
 }
@@ -82,7 +83,7 @@ fn Wish.ink(self, at: Int) -> Ink {
 
 // With so few grids and no time, most of these reports would have both notices.
 fn hurried_report(wanted: [Ink], limit: Limit) -> Text {
-  rule = limit_of(beats.Millimeters.units(1000 * limit), 3)
+  rule = limit_of(Millimeters.units(1000 * limit), 3)
   request = request_for(wanted, rule, percent: 15.0, degrees: 10.0, grid_count: 2, search_time: 0s)
   write(plans.make(request), 1)
 }

@@ -1,9 +1,9 @@
-import ./beats
 import ./helpers { drawing, inks_of, limit_of, request_for }
+import ./lengths { Millimeters }
 
 const white = colors.rgb(255, 255, 255)
 
-fn plan_for(words: [Str], limit: beats.Millimeters, set_count: Int) -> Plan {
+fn plan_for(words: [Str], limit: Millimeters, set_count: Int) -> Plan {
   rule = limit_of(limit, 2)
   plans.make(request_for(inks_of(words), rule, percent: 20.0, degrees: 12.0, set_count: set_count))
 }
