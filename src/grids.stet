@@ -21,7 +21,9 @@ pub data Grid { screen: Screen, drift: Size }
 pub data Nearby { grids: List<Grid>, has_more: Bool }
 
 // Returns how much wider the screen's spacing is than the ink's, in percent.
-pub fn stretch(ink: Ink, screen: Screen) -> F64 { (screen.spacing() / ink.spacing - 1.0) * 100.0 }
+pub fn stretch(ink: Ink, screen: Screen) -> F64 {
+  (screen.spacing() / ink.spacing.pixels - 1.0) * 100.0
+}
 
 // Returns how many degrees the screen is turned from the ink's angle.
 pub fn turn(ink: Ink, screen: Screen) -> F64 {
@@ -32,7 +34,7 @@ pub fn turn(ink: Ink, screen: Screen) -> F64 {
 pub fn Tolerance.allows(self, ink: Ink, screen: Screen) -> Bool {
   // The harm, in pixels: the dots never end up further from the ink's spacing than was allowed.
   claim if result {
-    (screen.spacing() - ink.spacing).abs() <= ink.spacing * @percent / 100.0 + 1e-6
+    (screen.spacing() - ink.spacing.pixels).abs() <= ink.spacing.pixels * @percent / 100.0 + 1e-6
   }
 
   stretch(ink, screen).abs() <= @percent + rounding_allowance
@@ -60,7 +62,7 @@ pub fn nearby(ink: Ink, tolerance: Tolerance, count: Int) -> Nearby {
   claim every grid in result.grids { tolerance.allows(ink, grid.screen) }
   claim if result.has_more { result.grids.size == count } else { result.grids.size <= count }
 
-  furthest = ink.spacing * (tolerance.percent / 100.0 + tolerance.degrees.to_radians()) + 1.0
+  furthest = ink.spacing.pixels * (tolerance.percent / 100.0 + tolerance.degrees.to_radians()) + 1.0
 
   // A wide spacing can have millions of grids, so look only as far as it takes to find enough.
   var radius = 2.0
@@ -98,16 +100,16 @@ fn grids_within(radius: F64, ink: Ink, tolerance: Tolerance) -> List<Grid> {
 }
 
 fn drift_of(distance: F64, ink: Ink) -> Size {
-  (distance / ink.spacing * 1e6).round().to_int(low: 0, high: 2_000_000)
+  (distance / ink.spacing.pixels * 1e6).round().to_int(low: 0, high: 2_000_000)
     else panic("no tolerance allows a drift of two steps")
 }
 
-// Clamping loses no grid, since `inks.Spacing` and the tolerance keep each one within reach.
+// Clamping loses no grid, since `inks.Pixels` and the tolerance keep each one within reach.
 fn nearest_reach(pixels: F64) -> Reach {
   pixels.round().to_int_clamped(-screens.max_step, screens.max_step)
 }
 
 fn ideal_step(ink: Ink) -> (F64, F64) {
   radians = ink.angle.to_radians()
-  (ink.spacing * radians.cos(), ink.spacing * radians.sin())
+  (ink.spacing.pixels * radians.cos(), ink.spacing.pixels * radians.sin())
 }

@@ -55,7 +55,7 @@ test "a wide spacing loses none of its furthest grids" {
 }
 
 test "the widest tolerance keeps the widest spacing within a screen's reach" {
-  expect inks.Spacing.of(F64(screens.max_step) / 1.5 + 0.001) is none
+  expect inks.Pixels.of(F64(screens.max_step) / 1.5 + 0.001) is none
   expect SpacingTolerance.of(50.0) is none
 }
 

@@ -2,7 +2,7 @@
 
 import ./beats { Beat, Test }
 import ./grids { Tolerance }
-import ./inks { Ink }
+import ./inks { Ink, Spacing }
 import ./lengths { Dpi, Millimeters }
 import ./plans { Request }
 import ./screens { Screen }
@@ -55,9 +55,11 @@ pub fn drawing(width: Int, height: Int, is_black: fn(Int, Int) -> Bool) -> Text 
   text
 }
 
+// This doesn't go through `inks.parse`, whose rounding could move a grid that's meant to be exactly
+// at a tolerance.
 pub fn ink_of(pixels: F64, angle: F64) -> Ink {
-  ink = inks.parse("a:{pixels}e-1mm:{angle}", handy_dpi) catch _ { panic("the ink is in range") }
-  Ink { ..ink, spacing: pixels }
+  micrometers = lengths.exact_value("{pixels}").times(100)
+  Ink { name: "a", spacing: Spacing { pixels, micrometers }, angle }
 }
 
 pub fn inks_of(words: [Str], dpi: Dpi = handy_dpi) -> List<Ink> {

@@ -1,26 +1,23 @@
 // Reads what the user wants of one ink, such as `cyan:45lpi:15` or `ochre:0.6mm:30:#cc7722`.
 
-import big { Integer }
 import colors { Color }
-import decimal
-import ./lengths { Dpi, micrometers_per_inch, mm_per_inch }
+import ./lengths { Dpi, Ratio, micrometers_per_inch, mm_per_inch }
 import ./screens { Screen }
 
 pub type Degrees = F64 where -360.0 <= it <= 360.0
 
 // A dot spacing in printer pixels. With any less, there's no room for paper between the dots. Half
 // as much again as the most, which the widest tolerance allows, is `screens.max_step`.
-pub type Spacing = F64 where 2.0 <= it <= 10_000.0
+pub type Pixels = F64 where 2.0 <= it <= 10_000.0
 
-// Exactly `count / per`.
-pub data Ratio { count: Integer, per: Integer } where count.sign() > 0, per.sign() > 0
+// The distance between an ink's dots, in two units. Grids are found and measured in `pixels`, which
+// is rounded. `micrometers` is just what was written, for where that rounding would matter.
+pub data Spacing { pixels: Pixels, micrometers: Ratio }
 
-// `micrometers` is the spacing just as it was written, for where a float's rounding would matter.
 // `kept` is a screen that's already burned, which the ink has to stay on.
 pub data Ink {
   name: Text,
   spacing: Spacing,
-  micrometers: Ratio,
   angle: Degrees,
   color: Color? = none,
   kept: Screen? = none,
@@ -45,46 +42,39 @@ pub fn parse(text: Str, dpi: Dpi) -> Ink {
   name = fields[0]
   if name.is_blank() or name.char_list().any(c => c.is_unsafe_to_print()) { fail Problem.bad_name }
 
-  (spacing, micrometers) = parse_spacing(fields[1], dpi)
+  spacing = parse_spacing(fields[1], dpi)
   number = fields[2].to_float() else fail Problem.bad_angle
   angle = Degrees.of(number) else fail Problem.bad_angle
-  if fields.size == 3 { return Ink { name, spacing, micrometers, angle } }
+  if fields.size == 3 { return Ink { name, spacing, angle } }
 
   color = colors.parse(fields[3]) else fail Problem.bad_color
-  Ink { name, spacing, micrometers, angle, color }
+  Ink { name, spacing, angle, color }
 }
 
-fn parse_spacing(text: Str, dpi: Dpi) -> (Spacing, Ratio) {
-  (pixels, micrometers) = if amount_of(text, "lpi") is some((lines, exact)) {
-    (F64(dpi) / lines, Ratio { count: exact.per.mul_int(micrometers_per_inch), per: exact.count })
-  } else if amount_of(text, "mm") is some((length, exact)) {
-    (length / mm_per_inch * F64(dpi), Ratio { count: exact.count.mul_int(1000), per: exact.per })
+fn parse_spacing(text: Str, dpi: Dpi) -> Spacing {
+  if amount_of(text, "lpi") is some(lines) {
+    Spacing(F64(dpi) / lines.rounded, lines.exact.inverse().times(micrometers_per_inch), dpi)
+  } else if amount_of(text, "mm") is some(length) {
+    Spacing(length.rounded / mm_per_inch * F64(dpi), length.exact.times(1000), dpi)
   } else {
     fail Problem.bad_spacing
   }
+}
 
-  (count, per) = (micrometers.count.mul_int(dpi), micrometers.per.mul_int(micrometers_per_inch))
-  if count.compare(per.mul_int(2)) < 0 { fail Problem.too_fine }
-  if count.compare(per.mul_int(10_000)) > 0 { fail Problem.too_wide }
+fn Spacing.new(pixels: F64, take micrometers: Ratio, dpi: Dpi) -> Spacing {
+  exact_pixels = micrometers.times(dpi, per: micrometers_per_inch)
+  if exact_pixels.compare(2) < 0 { fail Problem.too_fine }
+  if exact_pixels.compare(10_000) > 0 { fail Problem.too_wide }
 
   // The true spacing is in range, so only rounding can have taken the float out of it.
-  (pixels.clamp(2.0, 10_000.0), micrometers)
+  Spacing { pixels: pixels.clamp(2.0, 10_000.0), micrometers }
 }
 
-// Returns the number before the unit, both as the nearest float and exactly.
-fn amount_of(text: Str, unit: Str) -> (F64, Ratio)? {
+data Amount { rounded: F64, exact: Ratio }
+
+// Returns the number before the unit, if it's above 0.
+fn amount_of(text: Str, unit: Str) -> Amount? {
   number = try text.strip_suffix(unit)
-  amount = try number.to_float()
-  if amount > 0.0 { (amount, exact_value(number)) } else { none }
-}
-
-// `number` has to be a float above 0, which also keeps its power of ten to a modest size.
-fn exact_value(number: Str) -> Ratio {
-  written = decimal.split(number) else panic("a float is a decimal number")
-  digits = Integer.parse_decimal(written.digits(), number.size) else panic("these are digits")
-  ten = Integer.from_int(10)
-  Ratio {
-    count: digits.mul(ten.pow(max(written.scale(), 0))),
-    per: ten.pow(max(-written.scale(), 0)),
-  }
+  rounded = try number.to_float()
+  if rounded > 0.0 { Amount { rounded, exact: lengths.exact_value(number) } } else { none }
 }

@@ -1,20 +1,21 @@
 test "an ink has its name, spacing and angle" {
   ink = parse("cyan:50lpi:15", 600)
-  expect ink == Ink { name: "cyan", spacing: 12.0, micrometers: ink.micrometers, angle: 15.0 }
-  expect ink.micrometers.count == ink.micrometers.per.mul_int(508)
+  expect ink == Ink { name: "cyan", spacing: ink.spacing, angle: 15.0 }
+  expect ink.spacing.pixels == 12.0
+  expect ink.spacing.micrometers.count == ink.spacing.micrometers.per.mul_int(508)
 }
 
 test "an ink may have a color" {
   ink = parse("burnt ochre:25.4mm:-22.5:#cc7722", 300)
   expect ink == Ink {
     name: "burnt ochre",
-    spacing: 300.0,
-    micrometers: ink.micrometers,
+    spacing: ink.spacing,
     angle: -22.5,
     color: colors.rgb(0xcc, 0x77, 0x22),
   }
 
-  expect ink.micrometers.count == ink.micrometers.per.mul_int(25_400)
+  expect ink.spacing.pixels == 300.0
+  expect ink.spacing.micrometers.count == ink.spacing.micrometers.per.mul_int(25_400)
 }
 
 test "each mistake has its own message" {
@@ -34,19 +35,19 @@ test "an angle is at most one turn" {
 }
 
 test "the printer has to be able to draw the spacing" {
-  expect parse("a:300lpi:0", 600).spacing == 2.0
+  expect parse("a:300lpi:0", 600).spacing.pixels == 2.0
   expect parse("a:301lpi:0", 600) fails :too_fine
-  expect parse("a:1lpi:0", 10_000).spacing == 10_000.0
+  expect parse("a:1lpi:0", 10_000).spacing.pixels == 10_000.0
   expect parse(each("a:1lpi:0", "a:1e308mm:0"), 10_001) fails :too_wide
 }
 
-expect parse("a:0.0169lpi:0", 169).spacing == 10_000.0
+expect parse("a:0.0169lpi:0", 169).spacing.pixels == 10_000.0
 
 type Printer = Int where 1 <= it <= 20_000
 
 // The spacing `{digits}e-{places}{unit}` is exactly `pixels`, which is at one end of the range.
 fn check_edge(digits: Int, places: Int, unit: Str, dpi: Dpi, pixels: F64) {
-  expect (parse("a:{digits}e-{places}{unit}:0", dpi).spacing - pixels).abs() < 1e-9
+  expect (parse("a:{digits}e-{places}{unit}:0", dpi).spacing.pixels - pixels).abs() < 1e-9
 
   // No float could tell these from it.
   above = "a:{digits}.{"0".repeat(30)}1e-{places}{unit}:0"

@@ -3,7 +3,7 @@
 import ./beats { Test }
 import ./grids { Tolerance }
 import ./inks { Ink }
-import ./lengths { Millimeters }
+import ./lengths { Millimeters, Ratio }
 import ./screens { Screen }
 import ./search { Choices, Ranked }
 import ./sums
@@ -152,8 +152,8 @@ fn first_repeated_name(wanted: [Ink]) -> Str? {
 pub fn widest_spacing(wanted: [Ink]) -> F64 {
   require wanted.size > 0
 
-  widest = wanted.max_by(ink => ink.spacing) else panic("there's an ink")
-  widest.spacing
+  widest = wanted.max_by(ink => ink.spacing.pixels) else panic("there's an ink")
+  widest.spacing.pixels
 }
 
 // The limit for a user who gives none.
@@ -161,10 +161,10 @@ pub fn default_limit(wanted: [Ink]) -> Millimeters {
   require wanted.size > 0
   claim is_default_limit(result, wanted)
 
-  wanted.map(ink => default_limit_for(ink.micrometers)).max() else panic("there's an ink")
+  wanted.map(ink => default_limit_for(ink.spacing.micrometers)).max() else panic("there's an ink")
 }
 
-fn default_limit_for(spacing: inks.Ratio) -> Millimeters {
+fn default_limit_for(spacing: Ratio) -> Millimeters {
   claim holds_five(result.units, spacing) and not holds_five(result.units - 1, spacing)
 
   rounded = spacing.count.mul_int(default_limit_in_dots).div_rounded(spacing.per, :ceiling)
@@ -173,11 +173,11 @@ fn default_limit_for(spacing: inks.Ratio) -> Millimeters {
 
 // Whether `limit` is the least that's at least five times each ink's spacing.
 pub spec fn is_default_limit(limit: Millimeters, wanted: [Ink]) -> Bool {
-  every ink in wanted { holds_five(limit.units, ink.micrometers) }
-    and any ink in wanted { not holds_five(limit.units - 1, ink.micrometers) }
+  every ink in wanted { holds_five(limit.units, ink.spacing.micrometers) }
+    and any ink in wanted { not holds_five(limit.units - 1, ink.spacing.micrometers) }
 }
 
-spec fn holds_five(micrometers: Int, spacing: inks.Ratio) -> Bool {
+spec fn holds_five(micrometers: Int, spacing: Ratio) -> Bool {
   5 * spacing.count.value() <= micrometers * spacing.per.value()
 }
 
@@ -194,8 +194,8 @@ pub proof fn five_spacings_pass(
     set,
     weights,
     test.dpi,
-    5 * ink.micrometers.count.value(),
-    ink.micrometers.per.value(),
+    5 * ink.spacing.micrometers.count.value(),
+    ink.spacing.micrometers.per.value(),
   )
   claim not beats.is_too_coarse(set, weights, test)
 
@@ -203,7 +203,7 @@ pub proof fn five_spacings_pass(
     set,
     weights,
     test,
-    5 * ink.micrometers.count.value(),
-    ink.micrometers.per.value(),
+    5 * ink.spacing.micrometers.count.value(),
+    ink.spacing.micrometers.per.value(),
   )
 }
