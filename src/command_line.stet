@@ -1,6 +1,7 @@
 // The command line's options, and the request that they make.
 
 import cli
+import ./band_limits
 import ./beats { Test }
 import ./failures { Failure }
 import ./grids
@@ -65,7 +66,7 @@ pub fn request_of(options: Options) -> Request {
 
   claim if succeeds and options.limit is some(limit) { result.test.limit == limit }
   claim if succeeds and options.limit is none {
-    plans.is_default_limit(result.test.limit, result.inks)
+    band_limits.is_default_limit(result.test.limit, result.inks)
   }
 
   claim if succeeds {
@@ -98,7 +99,7 @@ pub fn request_of(options: Options) -> Request {
     inks: wanted,
     test: Test {
       dpi: options.dpi,
-      limit: options.limit else plans.default_limit(wanted),
+      limit: options.limit else band_limits.default_limit(wanted),
       order: options.order,
     },
     tolerance: grids.Tolerance {

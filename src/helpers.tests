@@ -55,8 +55,8 @@ pub fn drawing(width: Int, height: Int, is_black: fn(Int, Int) -> Bool) -> Text 
   text
 }
 
-// This doesn't go through `inks.parse`, whose rounding could move a grid that's meant to be exactly
-// at a tolerance.
+// The spacing is exactly `pixels`. Going through `inks.parse` would make 30 into
+// 30.000000000000004.
 pub fn ink_of(pixels: F64, angle: F64) -> Ink {
   micrometers = lengths.exact_value("{pixels}").times(100)
   Ink { name: "a", spacing: Spacing { pixels, micrometers }, angle }

@@ -27,7 +27,7 @@ data Area { left: Int, top: Int, width: Int, height: Int }
 pub fn draw(plan: Plan) -> Picture {
   panels = panels_of(plan)
   palette = colors_of(plan.request.inks)
-  side = dots_across * plans.widest_spacing(plan.request.inks)
+  side = dots_across * widest_spacing(plan.request.inks)
   unit = (side / F64(square_size)).round().to_int_clamped(2, max_unit)
 
   columns = min(panels.size, max_columns)
@@ -43,6 +43,13 @@ pub fn draw(plan: Plan) -> Picture {
   }
 
   picture
+}
+
+fn widest_spacing(wanted: [Ink]) -> F64 {
+  require wanted.size > 0
+
+  widest = wanted.max_by(ink => ink.spacing.pixels) else panic("there's an ink")
+  widest.spacing.pixels
 }
 
 fn panels_of(plan: Plan) -> List<Panel> {
