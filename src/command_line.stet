@@ -3,13 +3,13 @@
 import cli
 import ./band_limits
 import ./beats { Test }
+import ./counts { Count, SetNumber }
 import ./failures { Failure }
 import ./grids
 import ./inks
 import ./keeps
 import ./lengths { Dpi, Millimeters }
 import ./plans { Request }
-import ./search
 import ./sums
 
 // Chooses whole-number dot grids for several inks, and tests their overlap for bands.
@@ -24,14 +24,14 @@ pub data Options {
   spacing_tolerance: grids.SpacingTolerance = 10.0,  // how much a spacing may change
   angle_tolerance: grids.AngleTolerance = 5.0,  // how much an angle may change
   keeps: List<Text> = [],  // an ink whose screen is already burned, and the step on its film
-  sets: search.Count = 3,  // how many sets to recommend
-  beats: search.Count = 3,  // how many beats, and exact cancellations, to list for a set
-  grids: search.Count = 2000,  // how many of each ink's nearest grids to try
+  sets: Count = 3,  // how many sets to recommend
+  beats: Count = 3,  // how many beats, and exact cancellations, to list for a set
+  grids: Count = 2000,  // how many of each ink's nearest grids to try
   search_time: Duration = 30s,  // when to settle for the best sets so far
   proof: cli.File?,  // where to save the proof image (default: halftone-proof.png)
   separations: List<Text> = [],  // an ink's gray PGM or PNG picture, to make a film of
   width: Length? = none,  // how wide the picture is on the films
-  set_number: search.Count? = none,  // which recommended set the films use (default: 1)
+  set_number: SetNumber? = none,  // which recommended set the films use (default: 1)
   films: cli.File?,  // where to save the films (default: here)
   may_replace: Bool = false,  // let the films replace files that have their names
 }
@@ -55,7 +55,7 @@ Options is cli.Cli {
   may_replace as "--replace"
 }
 
-pub fn Options.chosen_set(self) -> search.Count { @set_number else 1 }
+pub fn Options.chosen_set(self) -> SetNumber { @set_number else 1 }
 
 type Length = Millimeters where it > 0, "has to be above 0"
 

@@ -1,6 +1,7 @@
 // Turns what the user asked for into the sets that the report and the proof image show.
 
 import ./beats { Test }
+import ./counts { Count }
 import ./grids { Tolerance }
 import ./inks { Ink }
 import ./screens { Screen }
@@ -11,8 +12,8 @@ pub data Request {
   inks: List<Ink>,
   test: Test,
   tolerance: Tolerance,
-  set_count: search.Count,
-  grid_count: search.Count,  // For each ink.
+  set_count: Count,
+  grid_count: Count,  // For each ink.
   search_time: Duration,
 }
 

@@ -3,12 +3,12 @@
 import unicode
 import ./beats { Beat, Survey }
 import ./cells
+import ./counts { Count }
 import ./grids
 import ./inks { Ink }
 import ./lengths { Dpi, mm_per_inch }
 import ./plans { Plan, Request }
 import ./screens { Screen }
-import ./search { Count }
 import ./sums { Weight }
 
 // Each list of sums is cut to `shown` lines.

@@ -1,11 +1,10 @@
 // Chooses a grid for each ink, so that the set passes the test and drifts as little as it can.
 
 import ./beats { Approved, Test }
+import ./counts { Count }
 import ./grids { Grid }
 import ./screens { Screen }
 import ./sieve { Sieve }
-
-pub type Count = Int where it >= 1, "has to be at least 1"
 
 // One ink's grids, with the least drift first.
 pub type Choices = List<Grid> where it.size > 0

@@ -9,10 +9,13 @@ const max_weights = 20_000_000
 // How many frequencies a sum may add up. Two inks beat at order 2, and three inks at order 3.
 pub type Order = Int where 2 <= it <= max_order
 
-pub type Count = Int where -max_order <= it <= max_order
+// How much of a sum's order is left for some of its inks.
+pub type OrderLeft = Int where 0 <= it <= max_order
+
+pub type Multiple = Int where -max_order <= it <= max_order
 
 // How many times a sum counts a screen's frequency along its step, and the one across it.
-pub data Weight { along: Count, across: Count }
+pub data Weight { along: Multiple, across: Multiple }
 
 pub fn Weight.order(self) -> Size {
   // The claims about which sums are tested all count by this, so a slip here would change them too.
@@ -64,8 +67,7 @@ pub fn is_first_turn(weights: [Weight]) -> Bool {
 }
 
 // Returns each weight of at most this order, including the one that leaves its ink out.
-pub fn weights_up_to(order: Count) -> List<Weight> {
-  require order >= 0
+pub fn weights_up_to(order: OrderLeft) -> List<Weight> {
   claim every weight: Weight { result.has(weight) == (weight.order() <= order) }
 
   var weights = List<Weight>()
@@ -84,8 +86,7 @@ pub fn weights_up_to(order: Count) -> List<Weight> {
   weights
 }
 
-fn sums_up_to(ink_count: Size, order: Count) -> List<List<Weight>> {
-  require order >= 0
+fn sums_up_to(ink_count: Size, order: OrderLeft) -> List<List<Weight>> {
   claim every weights: List<Weight> {
     if weights.size == ink_count and weights.sum(weight => weight.order()) <= order {
       result.has(weights)

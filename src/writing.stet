@@ -2,12 +2,12 @@
 
 import io
 import ./clashes
+import ./counts { SetNumber }
 import ./failures { Failure, no_films }
 import ./films { Film }
 import ./jobs { Job }
 import ./outputs { Outputs }
 import ./plans { Plan }
-import ./search
 
 pub fn print(text: Str) {
   io.write_stdout(text) catch e {
@@ -23,7 +23,7 @@ pub fn save_proof(file: [u8], outputs: Outputs) {
   print("\nThe proof image is in {outputs.proof.shown}.\n")
 }
 
-pub fn save_films(job: Job, outputs: Outputs, plan: Plan, number: search.Count) {
+pub fn save_films(job: Job, outputs: Outputs, plan: Plan, number: SetNumber) {
   claim if not outputs.may_replace { io.save never called }
   claim never uses files except [files.read, io.make_folders, save_film]
 
