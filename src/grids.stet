@@ -17,8 +17,9 @@ const rounding_allowance = 1e-9
 // length. It's whole so that sets rank the same in whatever order their drifts are added.
 pub data Grid { screen: Screen, drift: Size }
 
-// The nearest grid comes first. `has_more` says whether others within the tolerance were left out.
-pub data Nearby { grids: List<Grid>, has_more: Bool }
+// The grids that one ink may be given, with the least drift first. `has_more` says whether others
+// within the tolerance were left out.
+pub data Choices { grids: List<Grid>, has_more: Bool }
 
 // Returns how much wider the screen's spacing is than the ink's, in percent.
 pub fn stretch(ink: Ink, screen: Screen) -> F64 {
@@ -41,23 +42,23 @@ pub fn Tolerance.allows(self, ink: Ink, screen: Screen) -> Bool {
     and turn(ink, screen).abs() <= @degrees + rounding_allowance
 }
 
-// Returns the grids that an ink may be given. A kept ink has just its own, if that's near enough.
-pub fn candidates(ink: Ink, tolerance: Tolerance, count: Int) -> Nearby {
+// A kept ink has just its own grid, if that's near enough. Any other has its nearest `count`.
+pub fn choices_for(ink: Ink, tolerance: Tolerance, count: Int) -> Choices {
   require count >= 0
   claim every grid in result.grids {
     tolerance.allows(ink, grid.screen) and ink.may_use(grid.screen)
   }
 
-  screen = ink.kept else return nearby(ink, tolerance, count)
-  if not tolerance.allows(ink, screen) { return Nearby { grids: [], has_more: false } }
+  screen = ink.kept else return nearest(ink, tolerance, count)
+  if not tolerance.allows(ink, screen) { return Choices { grids: [], has_more: false } }
 
   (ideal_x, ideal_y) = ideal_step(ink)
   distance = (F64(screen.x) - ideal_x).hypot(F64(screen.y) - ideal_y)
-  Nearby { grids: [Grid { screen, drift: drift_of(distance, ink) }], has_more: false }
+  Choices { grids: [Grid { screen, drift: drift_of(distance, ink) }], has_more: false }
 }
 
 // Returns the nearest `count` grids of those within the tolerance.
-pub fn nearby(ink: Ink, tolerance: Tolerance, count: Int) -> Nearby {
+pub fn nearest(ink: Ink, tolerance: Tolerance, count: Int) -> Choices {
   require count >= 0
   claim every grid in result.grids { tolerance.allows(ink, grid.screen) }
   claim if result.has_more { result.grids.size == count } else { result.grids.size <= count }
@@ -72,7 +73,7 @@ pub fn nearby(ink: Ink, tolerance: Tolerance, count: Int) -> Nearby {
     if has_more or radius >= furthest {
       grids.sort_by(grid => grid.drift)
       if has_more { grids.truncate(count) }
-      return Nearby { grids, has_more }
+      return Choices { grids, has_more }
     }
 
     radius = min(2.0 * radius, furthest)

@@ -8,7 +8,7 @@ type Turn = Int where 0 <= it < 45
 const usual = Tolerance { percent: 10.0, degrees: 5.0 }
 
 fn steps(spacing: F64, angle: F64, tolerance: Tolerance, count: Size = 99) -> List<(Int, Int)> {
-  nearby(ink_of(spacing, angle), tolerance, count).grids
+  nearest(ink_of(spacing, angle), tolerance, count).grids
     .map(grid => (Int(grid.screen.x), Int(grid.screen.y)))
 }
 
@@ -37,7 +37,7 @@ test "a grid that's a ten-millionth past the tolerance is left out" {
 }
 
 test "a drift is the distance to the step that was asked for, in millionths of that step" {
-  found = nearby(ink_of(30.0, 90.0), usual, 99).grids
+  found = nearest(ink_of(30.0, 90.0), usual, 99).grids
   for (x, y, drift) in [(0, 30, 0), (0, 27, 100_000), (0, 32, 66_667), (-1, 31, 47_140)] {
     expect found.has(Grid { screen: Screen { x, y }, drift })
   }
@@ -86,24 +86,24 @@ test "trying every step finds the same grids" (
   }
 
   tolerance = Tolerance { percent: F64(percent), degrees: F64(degrees) }
-  all = nearby(ink, tolerance, 9999).grids
+  all = nearest(ink, tolerance, 9999).grids
   expect all.size == expected.size and all.all(grid => expected.has((grid.screen.x, grid.screen.y)))
   expect all.map(grid => grid.drift).is_sorted()
 
-  nearest = nearby(ink, tolerance, count)
-  expect nearest.grids == all.first_items(count) and nearest.has_more == (all.size > count)
+  few = nearest(ink, tolerance, count)
+  expect few.grids == all.first_items(count) and few.has_more == (all.size > count)
 }
 
 test "a kept ink has just its own grid, with the usual drift, however few are asked for" {
   ink = ink_of(30.0, each(15.0, -100.0))
-  for grid in nearby(ink, usual, 99).grids {
-    expect candidates(Ink { ..ink, kept: grid.screen }, usual, 1)
-      == Nearby { grids: [grid], has_more: false }
+  for grid in nearest(ink, usual, 99).grids {
+    expect choices_for(Ink { ..ink, kept: grid.screen }, usual, 1)
+      == Choices { grids: [grid], has_more: false }
   }
 }
 
 test "a kept step has to be within the tolerance" {
   (x, y, count) = each((11, 0, 1), (12, 0, 0), (10, 1, 0), (0, 10, 0), (-15_000, 15_000, 0))
   ink = Ink { ..ink_of(10.0, 0.0), kept: Screen { x, y } }
-  expect candidates(ink, usual, 99).grids.size == count
+  expect choices_for(ink, usual, 99).grids.size == count
 }

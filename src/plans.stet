@@ -2,10 +2,10 @@
 
 import ./beats { Test }
 import ./counts { Count }
-import ./grids { Tolerance }
+import ./grids { Choices, Tolerance }
 import ./inks { Ink }
 import ./screens { Screen }
-import ./search { Choices, Ranked }
+import ./search { Ranked }
 import ./sums
 
 pub data Request {
@@ -43,7 +43,7 @@ spec fn Request.is_met_by(self, set: [Screen]) -> Bool {
 }
 
 spec fn Request.leaves_out_grids(self, ink: Ink) -> Bool {
-  ink.kept is none and grids.nearby(ink, @tolerance, @grid_count).has_more
+  ink.kept is none and grids.nearest(ink, @tolerance, @grid_count).has_more
 }
 
 spec fn have_distinct_names(wanted: [Ink]) -> Bool {
@@ -55,7 +55,7 @@ spec fn have_distinct_names(wanted: [Ink]) -> Bool {
 spec fn Request.has_grid_for(self, ink: Ink) -> Bool {
   if ink.kept is some(screen) { return @tolerance.allows(ink, screen) }
 
-  grids.nearby(ink, @tolerance, @grid_count).grids.size > 0
+  grids.nearest(ink, @tolerance, @grid_count).grids.size > 0
 }
 
 spec fn Request.keeps_all_of(self, set: [Screen]) -> Bool {
@@ -104,24 +104,24 @@ pub fn make(request: Request) -> Plan {
     invariant has_untried_grids == request.inks[..at].any(done => request.leaves_out_grids(done))
     invariant every done in request.inks[..at] { request.has_grid_for(done) }
     invariant choices.size == at
-    invariant every done, options in choices {
-      request.inks[done].kept is none or options.size == 1
+    invariant every done, offered in choices {
+      offered.grids.size > 0 and (request.inks[done].kept is none or offered.grids.size == 1)
     }
 
-    invariant every done, options in choices {
-      every grid in options {
+    invariant every done, offered in choices {
+      every grid in offered.grids {
         request.tolerance.allows(request.inks[done], grid.screen)
           and request.inks[done].may_use(grid.screen)
       }
     }
 
-    nearby = grids.candidates(ink, request.tolerance, request.grid_count)
-    if nearby.has_more { has_untried_grids = true }
-    offered = Choices.of(nearby.grids) else fail Refusal.no_grid(ink.name, ink.kept is not none)
-    choices.push(offered)
+    next = grids.choices_for(ink, request.tolerance, request.grid_count)
+    if next.grids.is_empty() { fail Refusal.no_grid(ink.name, ink.kept is not none) }
+    if next.has_more { has_untried_grids = true }
+    choices.push(next)
   }
 
-  nearest = choices.map(options => options[0].screen)
+  nearest = choices.map(offered => offered.grids[0].screen)
   prove every set: List<Screen> {
     if request.keeps_all_of(set) { nearest == set }
   }

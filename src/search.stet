@@ -2,12 +2,9 @@
 
 import ./beats { Approved, Test }
 import ./counts { Count }
-import ./grids { Grid }
+import ./grids { Choices, Grid }
 import ./screens { Screen }
 import ./sieve { Sieve }
-
-// One ink's grids, with the least drift first.
-pub type Choices = List<Grid> where it.size > 0
 
 // `drift` is the total of the grids' drifts.
 pub data Ranked { approved: Approved, drift: Int }
@@ -17,7 +14,7 @@ pub data Outcome { best: List<Ranked>, is_cut_short: Bool }
 
 // Whether `set` has one screen for each ink, and each is from that ink's own choices.
 pub spec fn is_chosen_from(set: [Screen], choices: [Choices]) -> Bool {
-  set.size == choices.size and every ink, screen in set { is_offered(choices[ink], screen) }
+  set.size == choices.size and every ink, screen in set { is_offered(choices[ink].grids, screen) }
 }
 
 spec fn is_offered(grids: [Grid], screen: Screen) -> Bool {
@@ -28,12 +25,13 @@ spec fn is_offered(grids: [Grid], screen: Screen) -> Bool {
 // than a second, but the work can grow exponentially with the number of inks, so there's a time
 // limit.
 pub fn best_sets(choices: [Choices], test: Test, count: Count, time: Duration) -> Outcome {
+  require choices.all(offered => offered.grids.size > 0)
   claim every ranked in result.best { beats.has_no_coarse_beat(ranked.approved.set, test) }
   claim every ranked in result.best { is_chosen_from(ranked.approved.set, choices) }
 
   // If there's only one set to choose, and it passes, it's never missed.
-  claim if choices.all(grids => grids.size == 1)
-      and beats.has_no_coarse_beat(choices.map(grids => grids[0].screen), test) {
+  claim if choices.all(offered => offered.grids.size == 1)
+      and beats.has_no_coarse_beat(choices.map(offered => offered.grids[0].screen), test) {
     result.best.size == 1 and not result.is_cut_short
   }
 
@@ -43,15 +41,15 @@ pub fn best_sets(choices: [Choices], test: Test, count: Count, time: Duration) -
     count,
     deadline,
     choices: proof_only(choices),
-    set: choices.map(grids => grids[0].screen),
+    set: choices.map(offered => offered.grids[0].screen),
     dead_ends: List.filled(choices.size, 0),
   }
 
-  if choices.all(grids => grids.size == 1) {
+  if choices.all(offered => offered.grids.size == 1) {
     // There's nothing to search for, so the sieve's floats get no say.
-    search.offer(choices.sum(grids => grids[0].drift))
+    search.offer(choices.sum(offered => offered.grids[0].drift))
   } else {
-    open = List.filled_by(choices.size, ink => Open(ink, choices[ink]))
+    open = List.filled_by(choices.size, ink => Open(ink, choices[ink].grids))
     search.complete(open, Sieve(test), 0)
   }
 
@@ -75,31 +73,31 @@ type Search {
 
 // An ink that has no grid yet. `left` has those that haven't been tried or ruled out, with the
 // least drift first, and `center` is its nearest grid of all.
-data Open { ink: Size, center: Screen, left: Candidates }
-
-type Candidates = List<Candidate> where it.size > 0
+data Open { ink: Size, center: Screen, left: List<Untried> } where left.size > 0
 
 // This grid and all those before it are within `radius` of the center, by `sieve.distance`.
-data Candidate { grid: Grid, radius: F64 }
+data Untried { grid: Grid, radius: F64 }
 
-fn Open.new(ink: Size, grids: Choices) -> Open {
+fn Open.new(ink: Size, grids: [Grid]) -> Open {
+  require grids.size > 0
+
   center = grids[0].screen
-  var left = List<Candidate>(), radius = 0.0
+  var left = List<Untried>(), radius = 0.0
   for grid in grids {
     radius = max(radius, sieve.distance(center, grid.screen))
-    left.push(Candidate { grid, radius })
+    left.push(Untried { grid, radius })
   }
 
   Open { ink, center, left }
 }
 
 spec fn Open.is_within(self, choices: [Choices]) -> Bool {
-  @ink < choices.size and every candidate in @left { choices[@ink].has(candidate.grid) }
+  @ink < choices.size and every untried in @left { choices[@ink].grids.has(untried.grid) }
 }
 
 spec fn Open.is_part_of(self, whole: Open) -> Bool {
-  @ink == whole.ink and every candidate in @left {
-    any other in whole.left { other.grid == candidate.grid }
+  @ink == whole.ink and every untried in @left {
+    any other in whole.left { other.grid == untried.grid }
   }
 }
 
@@ -110,10 +108,10 @@ fn Open.narrowed(self, sieve: Sieve, slack: Int) -> Open? {
 
   blocked = sieve.blocked_radius(@center)
   least = @left[0].grid.drift
-  near = @left[..@left.partition_point(candidate => candidate.grid.drift - least <= slack)]
-  unblocked = near[near.partition_point(candidate => candidate.radius < blocked)..]
-  left = unblocked.filter(candidate => not sieve.rules_out(candidate.grid.screen))
-  Open { ink: @ink, center: @center, left: try Candidates.of(left) }
+  near = @left[..@left.partition_point(untried => untried.grid.drift - least <= slack)]
+  unblocked = near[near.partition_point(untried => untried.radius < blocked)..]
+  left = unblocked.filter(untried => not sieve.rules_out(untried.grid.screen))
+  if left.is_empty() { none } else { Open { ink: @ink, center: @center, left } }
 }
 
 // Tries each way to give the open inks a grid. The other inks have drifted by `drift`.

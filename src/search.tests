@@ -8,18 +8,14 @@ type Wishes = List<Wish> where 2 <= it.size <= 3
 type Pixels = Int where 15 <= it <= 150
 type Few = Int where 1 <= it <= 6
 
-fn choices_for(spacing: F64, angle: F64, count: Size) -> Choices {
-  grids.nearby(
-    ink_of(spacing, angle),
-    grids.Tolerance { percent: 20.0, degrees: 15.0 },
-    count,
-  ).grids
+fn choices_near(spacing: F64, angle: F64, count: Size) -> Choices {
+  grids.nearest(ink_of(spacing, angle), grids.Tolerance { percent: 20.0, degrees: 15.0 }, count)
 }
 
 fn all_sets(choices: [Choices]) -> List<List<Grid>> {
   var sets: List<List<Grid>> = [[]]
-  for options in choices {
-    sets = sets.flat_map(set => options.map(grid => set + [grid]))
+  for offered in choices {
+    sets = sets.flat_map(set => offered.grids.map(grid => set + [grid]))
   }
 
   sets
@@ -44,13 +40,13 @@ fn found(choices: [Choices], rule: Test, count: Count) -> List<(Int, List<(Int, 
 
 test "trying every set finds the same best ones" (wishes: Wishes, limit: Pixels, count: Few) {
   set_time_limit(120s)
-  choices = wishes.map(wish => choices_for(F64(wish.tenths) / 10.0, F64(wish.angle), 4))
+  choices = wishes.map(wish => choices_near(F64(wish.tenths) / 10.0, F64(wish.angle), 4))
   rule = limit_of(pixels_in_mm(limit), each(2..=5))
   expect found(choices, rule, count) == all_passing(choices, rule).first_items(count)
 }
 
 test "the search agrees with trying every set for the four process angles, where most fail" {
-  choices = [15.0, 75.0, 0.0, 45.0].map(angle => choices_for(13.3, angle, 6))
+  choices = [15.0, 75.0, 0.0, 45.0].map(angle => choices_near(13.3, angle, 6))
   rule = Test { dpi: 600, limit: 3, order: 3 }
   passing = all_passing(choices, rule)
   expect 3 < passing.size < 300
@@ -60,9 +56,9 @@ test "the search agrees with trying every set for the four process angles, where
 
 test "the search agrees with trying every set for wide dots, where only exact cancellations pass" {
   var choices = [(70.5, 14.5), (72.0, 73.7), (72.6, 45.0)].map(
-    ((spacing, angle)) => choices_for(spacing, angle, 8)
+    ((spacing, angle)) => choices_near(spacing, angle, 8)
   )
-  choices.insert(each(0..=3), choices_for(72.0, 0.0, 3))
+  choices.insert(each(0..=3), choices_near(72.0, 0.0, 3))
   rule = limit_of(36, 3)
   passing = all_passing(choices, rule)
   expect 2 < passing.size < 30
@@ -87,20 +83,22 @@ fn check_against_every_set(choices: [Choices], order: sums.Order) {
 }
 
 test "the search agrees with trying every set for two inks at every order" {
-  choices = [choices_for(13.3, 15.0, 4), choices_for(11.0, 50.0, 3)]
+  choices = [choices_near(13.3, 15.0, 4), choices_near(11.0, 50.0, 3)]
   check_against_every_set(choices, each(2..=sums.max_order))
 }
 
 test "the search agrees with trying every set for three inks at every order" {
-  choices = [choices_for(13.3, 15.0, 3), choices_for(13.3, 75.0, 2), choices_for(12.0, 40.0, 2)]
+  choices = [choices_near(13.3, 15.0, 3), choices_near(13.3, 75.0, 2), choices_near(12.0, 40.0, 2)]
   check_against_every_set(choices, each(2..=sums.max_order))
 }
 
 test "a near cancellation that the sieve can't see is still refused" {
   steps: List<Int> = [14_998, 14_999, 15_000]
   copies = each(1, 2)  // The sieve is only used if there's a choice.
-  choices =
-    steps.map(x => Choices(List.filled(copies, Grid { screen: Screen { x, y: 0 }, drift: 0 })))
+  choices = steps.map(x => {
+    grid = Grid { screen: Screen { x, y: 0 }, drift: 0 }
+    Choices { grids: List.filled(copies, grid), has_more: false }
+  })
 
   // The pairs beat at 2.25e8 pixels, and all three at 1.69e12. This limit is 1e11.
   expect best_sets(choices, limit_of(10_000_000_000, 3), 1, 1h).best.size == 1
@@ -108,7 +106,7 @@ test "a near cancellation that the sieve can't see is still refused" {
 }
 
 test "a search that runs out of time says so, and keeps what it had found" {
-  choices = [0.0, 45.0].map(angle => choices_for(10.0, angle, 3))
+  choices = [0.0, 45.0].map(angle => choices_near(10.0, angle, 3))
   rule = limit_of(99, 2)
   whole = best_sets(choices, rule, 5, 1s)
   expect whole.best.size == 5 and not whole.is_cut_short
