@@ -11,6 +11,12 @@ const margin = 1e-12
 // A frequency, in cycles for each pixel.
 data Wave { x: F64, y: F64 }
 
+fn Wave.squared(self) -> F64 { @x * @x + @y * @y }
+
+// On whole pixels, a whole cycle more or less for each pixel makes no difference. That can only
+// slow a wave of more than half a cycle.
+fn Wave.slowest_alias(self) -> Wave { Wave { x: @x - @x.round(), y: @y - @y.round() } }
+
 // `all[n]` has the sums of order n of the chosen screens, and `newest[n]` those that involve the
 // latest one. They stop one short of the test's order, which leaves room for another screen.
 pub type Sieve {
@@ -54,19 +60,19 @@ pub fn Sieve.adding(self, screen: Screen) -> Sieve {
   Sieve { ..self, all, newest }
 }
 
-// Only looks at sums that involve the latest screen, since the earlier sieves have seen the rest.
-pub fn Sieve.rules_out(self, screen: Screen) -> Bool {
-  highest = max(@lowest_allowed - margin, 0.0)
+// A sum of the chosen screens' frequencies, and its `total` once one more screen's are added with
+// this weight.
+data Sum { chosen: Wave, weight: Weight, total: Wave }
+
+// Visits the sums that `screen` would make until `should_stop` returns true, and says if it did.
+// It only looks at those that involve the latest screen, since earlier sieves have seen the rest.
+fn Sieve.walk_sums(self, screen: Screen, should_stop: fn(Sum) -> Bool) -> Bool {
   for weight in @weights {
     wave = wave_of(screen, weight)
     for rest in 1..=@order - weight.order() {
-      for sum in @newest[rest] {
-        x = sum.x + wave.x
-        y = sum.y + wave.y
-        squared = x * x + y * y
-        if highest * highest <= squared <= 0.25 { continue }  // Nearly every sum ends here.
-
-        if margin * margin < slowest_alias_squared(x, y) < highest * highest { return true }
+      for chosen in @newest[rest] {
+        total = Wave { x: chosen.x + wave.x, y: chosen.y + wave.y }
+        if should_stop(Sum { chosen, weight, total }) { return true }
       }
     }
   }
@@ -74,25 +80,32 @@ pub fn Sieve.rules_out(self, screen: Screen) -> Bool {
   false
 }
 
+pub fn Sieve.rules_out(self, screen: Screen) -> Bool {
+  highest = max(@lowest_allowed - margin, 0.0)
+  @walk_sums(screen, sum => {
+    // Nearly every sum ends here.
+    if highest * highest <= sum.total.squared() <= 0.25 { return false }
+
+    margin * margin < sum.total.slowest_alias().squared() < highest * highest
+  })
+}
+
 // Any screen whose `distance` from `center` is less than this is sure to make a coarse beat, so
-// thousands can be dropped for the cost of one. It looks at the same sums as `rules_out`.
+// thousands can be dropped for the cost of one.
 pub fn Sieve.blocked_radius(self, center: Screen) -> F64 {
   // Past half a cycle, a sum might cancel against the printer's pixels.
   highest = (@lowest_allowed - margin).clamp(0.0, 0.5)
   var radius = 0.0
-  for weight in @weights {
-    wave = wave_of(center, weight)
-    for rest in 1..=@order - weight.order() {
-      for sum in @newest[rest] {
-        squared = (sum.x + wave.x).powi(2) + (sum.y + wave.y).powi(2)
-        if squared >= highest * highest or may_be_canceled(sum, weight) { continue }
-
-        // Moving a screen's frequency moves the beat's by this many times as much.
-        gain = F64(weight.along).hypot(F64(weight.across))
-        radius = max(radius, (highest - squared.sqrt()) / gain)
-      }
+  _ = @walk_sums(center, sum => {
+    squared = sum.total.squared()
+    if squared < highest * highest and not may_be_canceled(sum.chosen, sum.weight) {
+      // Moving a screen's frequency moves the beat's by this many times as much.
+      gain = F64(sum.weight.along).hypot(F64(sum.weight.across))
+      radius = max(radius, (highest - squared.sqrt()) / gain)
     }
-  }
+
+    false  // A later sum may block more.
+  })
 
   radius
 }
@@ -106,16 +119,10 @@ pub fn distance(a: Screen, b: Screen) -> F64 {
 // Rounding moves even the longest by far less than a thousandth of a pixel. No step cancels a sum
 // of zero, which gives NaN here, and so false.
 fn may_be_canceled(sum: Wave, weight: Weight) -> Bool {
-  squared = sum.x * sum.x + sum.y * sum.y
+  squared = sum.squared()
   x = (F64(weight.along) * sum.x + F64(weight.across) * sum.y) / squared
   y = (F64(weight.along) * sum.y - F64(weight.across) * sum.x) / squared
   (x - x.round()).abs() < 1e-3 and (y - y.round()).abs() < 1e-3
-}
-
-// On whole pixels, a whole cycle more or less for each pixel makes no difference. That can only
-// slow a wave of more than half a cycle.
-fn slowest_alias_squared(x: F64, y: F64) -> F64 {
-  (x - x.round()).powi(2) + (y - y.round()).powi(2)
 }
 
 fn wave_of(screen: Screen, weight: Weight) -> Wave {
