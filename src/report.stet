@@ -22,18 +22,28 @@ pub fn write(plan: Plan, shown: Count) -> Text {
     sections.push(describe(title, set, beats.survey(set, request.test), request, shown))
   }
 
+  var rejected_beats = List<Beat>()
   if plan.rejected is some(set) {
     title = "REJECTED: the nearest grids make bands that are too coarse"
     survey = beats.survey(set, request.test)
     sections.push(describe(title, set, survey, request, shown))
-
-    // Every set has such a beat, so none of the advice below could help.
-    if survey.near.first_where(beat => is_clash_of_kept_inks(beat, request.inks)) is some(beat) {
-      sections.push(advice_on_kept_inks(beat, request))
-      return sections.join("\n")
-    }
+    rejected_beats = take survey.near
   }
 
+  sections.append(advice(plan, rejected_beats))
+  sections.join("\n")
+}
+
+// Returns the sections that say why no set passed, and what the search left out.
+fn advice(plan: Plan, rejected_beats: [Beat]) -> List<Text> {
+  request = plan.request
+
+  // Every set has such a beat, so none of the other advice could help.
+  if rejected_beats.first_where(beat => is_clash_of_kept_inks(beat, request.inks)) is some(beat) {
+    return [advice_on_kept_inks(beat, request)]
+  }
+
+  var sections = List<Text>()
   if plan.recommended.is_empty() {
     sections.push(
       "No set passed. Try other angles or spacings for the inks behind those bands, a higher\n"
@@ -43,8 +53,8 @@ pub fn write(plan: Plan, shown: Count) -> Text {
 
   if plan.has_untried_grids {
     count = request.grid_count.with_noun("grid was", "grids were")
-    advice = if plan.is_cut_short { "" } else { " To try more, raise --grids." }
-    sections.push("Only each ink's nearest {count} tried.{advice}\n")
+    remedy = if plan.is_cut_short { "" } else { " To try more, raise --grids." }
+    sections.push("Only each ink's nearest {count} tried.{remedy}\n")
   }
 
   if plan.is_cut_short {
@@ -54,22 +64,18 @@ pub fn write(plan: Plan, shown: Count) -> Text {
     )
   }
 
-  sections.join("\n")
+  sections
 }
 
 fn is_clash_of_kept_inks(beat: Beat, wanted: [Ink]) -> Bool {
-  beat.is_too_coarse and inks_behind(beat).all(at => wanted[at].kept is not none)
+  beat.is_too_coarse and sums.inks_in(beat.weights).all(at => wanted[at].kept is not none)
 }
 
 fn advice_on_kept_inks(beat: Beat, request: Request) -> Text {
   apart = length(beat.period(), request.test.dpi)
-  names = inks_behind(beat).map(at => request.inks[at].name).join(", ")
+  names = sums.inks_in(beat.weights).map(at => request.inks[at].name).join(", ")
   "No set passed. These kept screens make bands {apart} apart: {names}.\n"
     + "Raise --limit, or drop a --keep and burn that screen again.\n"
-}
-
-fn inks_behind(beat: Beat) -> List<Int> {
-  List.filled_by(beat.weights.size, at => at).filter(at => beat.weights[at].order() > 0)
 }
 
 fn heading(test: beats.Test) -> Text {
@@ -152,14 +158,9 @@ fn exact_list(exact: [List<Weight>], wanted: [Ink], shown: Count) -> Text {
 }
 
 fn sum_text(weights: [Weight], wanted: [Ink]) -> Text {
-  var terms = List<Text>()
-  for at, weight in weights {
-    if weight.order() > 0 {
-      terms.push("{wanted[at].name}({weight.along},{weight.across})")
-    }
-  }
-
-  terms.join(" + ")
+  sums.inks_in(weights)
+    .map(at => "{wanted[at].name}({weights[at].along},{weights[at].across})")
+    .join(" + ")
 }
 
 fn length(pixels: F64, dpi: Dpi) -> Text {

@@ -26,6 +26,11 @@ pub fn Weight.order(self) -> Size {
 
 pub fn order_of(weights: [Weight]) -> Int { weights.sum(weight => weight.order()) }
 
+// Returns the positions of the inks that take part in a sum.
+pub fn inks_in(weights: [Weight]) -> List<Int> {
+  List.filled_by(weights.size, at => at).filter(at => weights[at].order() > 0)
+}
+
 // A sum is tested if it's small and has two inks or more. One ink's frequencies are just its dots.
 pub spec fn is_tested(weights: [Weight], ink_count: Int, order: Int) -> Bool {
   weights.size == ink_count

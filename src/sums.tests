@@ -1,5 +1,7 @@
 import ./helpers { sum_of }
 
+expect inks_in(sum_of([(0, -1), (0, 0), (2, 0)])) == [0, 2]
+
 test "two inks have four sums of order 2" {
   expect tested(2, 2).filter(weights => is_first_turn(weights)) == [
     sum_of([(1, 0), (-1, 0)]),
