@@ -36,14 +36,8 @@ pub fn load(words: [Text], wanted: [Ink], width: Millimeters, dpi: Dpi) -> Job {
     }
   }
 
-  layout = layouts.fit(shape, width, dpi) else fail Mistake {
-    message: "at this --width and --dpi, a side of the picture would be under 1 or over 30,000 pixels",
-  }
-
-  if layout.is_too_large() {
-    fail Mistake {
-      message: "at this --dpi, a side of the film would be over 40,000 pixels, with its margins",
-    }
+  layout = layouts.fit(shape, width, dpi) catch problem {
+    fail Mistake { message: problem.message }
   }
 
   Job { layout, sources }

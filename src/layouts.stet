@@ -13,19 +13,41 @@ pub type Side = Int where 1 <= it <= 30_000
 // At a billion dpi, even a thousandth of a millimeter is too many of those.
 pub data Layout { dpi: Dpi, width: Side, height: Side } where dpi < 1_000_000_000
 
-// Returns none if a side of the picture would be out of range.
-pub fn fit(shape: Shape, printed_width: Millimeters, dpi: Dpi) -> Layout? {
+pub table Problem      | message: Str {
+  picture_out_of_range | "at this --width and --dpi, a side of the picture would be under 1 or over 30,000 pixels"
+  film_too_large       | "at this --dpi, a side of the film would be over 40,000 pixels, with its margins"
+}
+
+pub fn fit(shape: Shape, printed_width: Millimeters, dpi: Dpi) -> Layout {
   claim never panics
+  claim if succeeds { result.scales(shape, printed_width, dpi) }
   claim every layout: Layout {
-    (result == layout)
-      == (layout.dpi == dpi
-        and is_rounded(layout.width, printed_width.units * dpi, 25_400)
-        and is_rounded(layout.height, layout.width * shape.height, shape.width))
+    if layout.scales(shape, printed_width, dpi) {
+      if layout.film_width() <= 40_000 and layout.film_height() <= 40_000 {
+        succeeds and result == layout
+      } else {
+        fails Problem.film_too_large
+      }
+    }
   }
 
-  width = try Side.of(try printed_width.units.mul_div(dpi, micrometers_per_inch, :half_up))
-  height = try Side.of(try width.mul_div(shape.height, shape.width, :half_up))
-  Layout { dpi, width, height }
+  width = side_of(printed_width.units, dpi, micrometers_per_inch)
+  layout = Layout { dpi, width, height: side_of(width, shape.height, shape.width) }
+  if max(layout.film_width(), layout.film_height()) > max_film_side { fail Problem.film_too_large }
+  layout
+}
+
+// Whether this is the picture at that width and resolution, with each side rounded exactly.
+spec fn Layout.scales(self, shape: Shape, printed_width: Millimeters, dpi: Dpi) -> Bool {
+  @dpi == dpi
+    and is_rounded(@width, printed_width.units * dpi, 25_400)
+    and is_rounded(@height, @width * shape.height, shape.width)
+}
+
+// Returns `length * times / per`, rounded.
+fn side_of(length: Int, times: Int, per: Int) -> Side {
+  pixels = length.mul_div(times, per, :half_up) else fail Problem.picture_out_of_range
+  Side.of(pixels) else fail Problem.picture_out_of_range
 }
 
 pub fn Layout.margin(self) -> Int {
@@ -36,8 +58,6 @@ pub fn Layout.margin(self) -> Int {
 
 pub fn Layout.film_width(self) -> Int { @width + 2 * @margin() }
 pub fn Layout.film_height(self) -> Int { @height + 2 * @margin() }
-
-pub fn Layout.is_too_large(self) -> Bool { max(@film_width(), @film_height()) > max_film_side }
 
 pub fn Layout.has_picture_at(self, column: Int, row: Int) -> Bool {
   0 <= column - @margin() < @width and 0 <= row - @margin() < @height

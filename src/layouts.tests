@@ -1,7 +1,7 @@
 import ./helpers { drawing }
 
-fn picture_size(width: Int, height: Int, printed_width: Millimeters, dpi: Dpi) -> (Int, Int)? {
-  layout = try fit(Shape { width, height }, printed_width, dpi)
+fn picture_size(width: Int, height: Int, printed_width: Millimeters, dpi: Dpi) -> (Int, Int) {
+  layout = fit(Shape { width, height }, printed_width, dpi)
   (layout.width, layout.height)
 }
 
@@ -11,29 +11,32 @@ test picture_size {
   2, 1, 10.05, 254           => (101, 51)
   2, 1, 10.049, 254          => (100, 50)
   2, 1, 0.05, 254            => (1, 1)
-  2, 1, 0.049, 254           => none
-  3, 1, 0.1, 254             => none
-  1, 1, -1, 254              => none
+  2, 1, 0.049, 254           => fails :picture_out_of_range
+  3, 1, 0.1, 254             => fails :picture_out_of_range
+  1, 1, -1, 254              => fails :picture_out_of_range
   1, 1, 3000.049, 254        => (30_000, 30_000)
-  2, 1, 3000.05, 254         => none
-  1, 30_001, 0.1, 254        => none
-  1, 1, 100, Int.max_value() => none
+  2, 1, 3000.05, 254         => fails :picture_out_of_range
+  1, 30_001, 0.1, 254        => fails :picture_out_of_range
+  1, 1, 100, Int.max_value() => fails :picture_out_of_range
 }
 
 expect Layout { dpi: 301, width: 10, height: 20 }.film_width() == 312
 expect Layout { dpi: 300, width: 10, height: 20 }.film_height() == 320
 
-fn is_too_large(dpi: Dpi, width: Side, height: Side) -> Bool {
-  Layout { dpi, width, height }.is_too_large()
+fn film_size(width: Int, height: Int, printed_width: Millimeters, dpi: Dpi) -> (Int, Int) {
+  layout = fit(Shape { width, height }, printed_width, dpi)
+  (layout.film_width(), layout.film_height())
 }
 
-test is_too_large {
-  10_000, 30_000, 30_000 => false
-  10_001, 29_998, 29_998 => false
-  10_001, 29_999, 1      => true
-  10_001, 1, 29_999      => true
-  39_998, 2, 2           => false
-  39_999, 1, 1           => true
+// Each of these pictures is printed at its own number of pixels, apart from the last.
+test film_size {
+  30_000, 30_000, 76.2, 10_000   => (40_000, 40_000)
+  29_998, 29_998, 76.187, 10_001 => (40_000, 40_000)
+  29_999, 1, 76.19, 10_001       => fails :film_too_large
+  1, 29_999, 0.003, 10_001       => fails :film_too_large
+  2, 2, 0.001, 39_998            => (40_000, 40_000)
+  2, 2, 0.001, 39_999            => fails :film_too_large
+  1, 1, 100, 39_999              => fails :picture_out_of_range
 }
 
 test "each corner of the margin has a cross" {

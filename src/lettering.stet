@@ -1,4 +1,5 @@
-// The capitals, digits and signs that a film's label is written in.
+// The capitals, digits and signs that a film's label is written in. The proof image has room
+// only for a smaller font, which is in sheet.stet.
 
 pub const height = 7
 

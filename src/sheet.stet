@@ -111,7 +111,8 @@ fn draw_label(edit picture: Picture, label: Str, left: Int, top: Int, unit: Int)
   }
 }
 
-// Five rows of three, for the characters that labels use.
+// Five rows of three, for the characters that labels use. The films' font in lettering.stet is
+// seven rows high, so it would fill `label_height` and touch the square below.
 table glyph(letter: u8) -> Str {
   '1'  => ".#. ##. .#. .#. ###"
   '2'  => "### ..# ### #.. ###"
